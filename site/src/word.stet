@@ -1,0 +1,128 @@
+// Words, and the parts of them that an adult can tap.
+import json { Json }
+import unicode
+import ./sounds { Sound }
+
+// A word that's divided into sounds. Its letters are worked out from those sounds, so the two can't
+// disagree.
+pub type Spelling { pub readonly sounds: List<Sound>, pub readonly is_name: Bool }
+  claim not @sounds.is_empty()
+  claim not splits_a_team(written_parts(@sounds).map(part => part.letters))
+
+pub type Word = sounded(Spelling) | sight(Text)
+
+pub Spelling is Json
+pub Word is Json
+
+// What's drawn under a part. A silent e is joined to its vowel by a line that runs under the
+// letters between them.
+pub type Shape = letter | team | vowel_before_e | silent_e | whole_word
+
+// `place` says which of the word's sounds this is. A silent e shares the place of its vowel.
+pub data Part { letters: Text, place: Int, shape: Shape }
+
+// Returns none if there are no sounds, or if they cut through a team, as s.h.i.p does.
+pub fn Spelling.of(sounds: [Sound], is_name: Bool = false) -> Spelling? {
+  claim if result is some(spelling) { spelling.sounds == sounds }
+
+  if sounds.is_empty() { return none }
+  if splits_a_team(written_parts(sounds).map(part => part.letters)) { return none }
+  Spelling { sounds: copy sounds, is_name }
+}
+
+// Reads a word such as "sh.i.p", "c.a_e.k" or "S.a.m". Each piece is a Sound's name or letters.
+pub fn Spelling.parse(divided: Str) -> Spelling? {
+  lower = divided.lower_ascii()
+  var sounds = List<Sound>()
+  for piece in lower.split('.') {
+    sounds.push(try (Sound.from_name(piece) else Sound.all.first_where(it => it.letters == piece)))
+  }
+
+  Spelling.of(sounds, is_name: lower != divided)
+}
+
+pub fn Spelling.text(self) -> Text {
+  letters = written_parts(@sounds).map(part => part.letters).join("")
+  if @is_name { capitalized(letters) } else { letters }
+}
+
+pub fn Word.text(self) -> Text {
+  match self {
+    :sounded(spelling) => spelling.text()
+    :sight(text) => text
+  }
+}
+
+// A sight word has none, since it isn't sounded out.
+pub fn Word.sounds(self) -> List<Sound> {
+  match self {
+    :sounded(spelling) => spelling.sounds
+    :sight(_) => []
+  }
+}
+
+// The parts from left to right. A sight word is a single part.
+pub fn Word.parts(self, is_capital: Bool = false) -> List<Part> {
+  var parts = match self {
+    :sounded(spelling) => written_parts(spelling.sounds)
+    :sight(text) => [Part { letters: text, place: 0, shape: :whole_word }]
+  }
+
+  is_name = self is :sounded(spelling) and spelling.is_name
+  if (is_capital or is_name) and edit parts.first() is some(first) {
+    first.letters = capitalized(first.letters)
+  }
+
+  parts
+}
+
+fn written_parts(sounds: [Sound]) -> List<Part> {
+  // Each part is all the letters of one sound, or else that sound's silent e.
+  claim every part in result { is_whole_sound(part, sounds) }
+
+  var parts = List<Part>()
+  for place, sound in sounds {
+    parts.push(Part { letters: sound.letters, place, shape: shape_of(sound) })
+    if place > 0 and sounds[place - 1].has_silent_e() {
+      parts.push(Part { letters: "e", place: place - 1, shape: :silent_e })
+    }
+  }
+
+  parts
+}
+
+spec fn is_whole_sound(part: Part, sounds: [Sound]) -> Bool {
+  sound = sounds.get(part.place) else return false
+  if part.shape == :silent_e { sound.has_silent_e() } else { part.letters == sound.letters }
+}
+
+fn shape_of(sound: Sound) -> Shape {
+  if sound.has_silent_e() { :vowel_before_e } else if sound.is_team() { :team } else { :letter }
+}
+
+// Whether any team's letters stand on both sides of a gap between two pieces.
+fn splits_a_team(pieces: [Text]) -> Bool {
+  for gap in 1..pieces.size {
+    (left, right) = (pieces[..gap].join(""), pieces[gap..].join(""))
+    if Sound.all.any(team => spans(team.letters, left, right)) { return true }
+  }
+
+  false
+}
+
+fn spans(letters: [u8], left: [u8], right: [u8]) -> Bool {
+  for cut in 1..letters.size {
+    if left.ends_with(letters[..cut]) and right.starts_with(letters[cut..]) { return true }
+  }
+
+  false
+}
+
+pub fn capitalized(text: Str) -> Text {
+  var result = ""
+  for letter in text.chars {
+    result += if result.is_empty() { unicode.upper("{letter}") } else { "{letter}" }
+  }
+
+  result
+}
