@@ -44,6 +44,10 @@ const irregular_plurals = ["sheep", "elk", "squid", "shrimp", "leaf", "scarf"]
 
 pub const entries: List<Entry> = read_entries(source.utf8_lossy())
 
+const texts: List<Text> = entries.map(entry => entry.word.text())
+
+pub fn has(text: Text) -> Bool { texts.has(text) }
+
 fn read_entries(text: Str) -> List<Entry> {
   var found = List<Entry>(), role = Role.link
   for line in text.lines() {

@@ -4,10 +4,8 @@ import unicode
 import ./sounds { Sound }
 
 // A word that's divided into sounds. Its letters are worked out from those sounds, so the two can't
-// disagree.
+// disagree. Other files can only make one through `Spelling.of`.
 pub type Spelling { pub readonly sounds: List<Sound>, pub readonly is_name: Bool }
-  claim not @sounds.is_empty()
-  claim not splits_a_team(written_parts(@sounds).map(part => part.letters))
 
 pub type Word = sounded(Spelling) | sight(Text)
 
@@ -23,11 +21,10 @@ pub data Part { letters: Text, place: Int, shape: Shape }
 
 // Returns none if there are no sounds, or if they cut through a team, as s.h.i.p does.
 pub fn Spelling.of(sounds: [Sound], is_name: Bool = false) -> Spelling? {
+  claim (result is not none) == is_well_divided(sounds)
   claim if result is some(spelling) { spelling.sounds == sounds }
 
-  if sounds.is_empty() { return none }
-  if splits_a_team(written_parts(sounds).map(part => part.letters)) { return none }
-  Spelling { sounds: copy sounds, is_name }
+  if is_well_divided(sounds) { Spelling { sounds: copy sounds, is_name } } else { none }
 }
 
 // Reads a word such as "sh.i.p", "c.a_e.k" or "S.a.m". Each piece is a Sound's name or letters.
@@ -98,6 +95,10 @@ spec fn is_whole_sound(part: Part, sounds: [Sound]) -> Bool {
 
 fn shape_of(sound: Sound) -> Shape {
   if sound.has_silent_e() { :vowel_before_e } else if sound.is_team() { :team } else { :letter }
+}
+
+fn is_well_divided(sounds: [Sound]) -> Bool {
+  not sounds.is_empty() and not splits_a_team(written_parts(sounds).map(part => part.letters))
 }
 
 // Whether any team's letters stand on both sides of a gap between two pieces.

@@ -1,0 +1,82 @@
+// What a child has been taught, and the one rule for whether she may be shown a word.
+import json { Json }
+import unicode
+import ./sounds { Sound }
+import ./word { Word, capitalized }
+
+// The child's list of sight words is in two parts, since only a name can be a sentence's subject.
+pub data Known { sounds: List<Sound> = [], sight_words: List<Text> = [], names: List<Text> = [] }
+
+pub Known is Json
+
+pub fn Known.can_read(self, word: Word) -> Bool {
+  // A word that has even one untaught sound is never offered for sounding out.
+  claim if word is :sounded(spelling) {
+    result == not (any sound in spelling.sounds { not @sounds.has(sound) })
+  }
+
+  claim if word is :sight(text) { result == (@sight_words + @names).has(text) }
+
+  match word {
+    :sounded(spelling) => spelling.sounds.all(sound => @sounds.has(sound))
+    :sight(text) => @knows_by_sight(text)
+  }
+}
+
+pub fn Known.knows_by_sight(self, text: Text) -> Bool { @sight_words.has(text) or @names.has(text) }
+
+pub fn Known.set_taught(edit self, sounds: [Sound], is_taught: Bool) {
+  @sounds =
+    Sound.all.filter(sound => if sounds.has(sound) { is_taught } else { @sounds.has(sound) })
+}
+
+pub fn Known.set_sight_word(edit self, text: Text, is_known: Bool) {
+  if is_known { @sight_words.push_unique(text) } else { @sight_words.retain(it => it != text) }
+}
+
+// Replaces the sight words that have no box to tick.
+pub fn Known.set_other_words(edit self, typed: [Text]) {
+  @sight_words.retain(text => common_sight_words.has(text))
+  for text in typed_sight_words(typed.join(" ")) { @sight_words.push_unique(text) }
+}
+
+pub fn Known.other_words(self) -> List<Text> {
+  @sight_words.filter(text => not common_sight_words.has(text))
+}
+
+pub fn Known.set_names(edit self, typed: [Text]) {
+  @names.clear()
+  for text in words_in(typed.join(" ")) { @names.push_unique(capitalized(text)) }
+}
+
+// The sight words that are offered for ticking, with the most useful first.
+pub const common_sight_words: List<Text> = [
+  "the", "a", "I", "is", "and", "to", "my", "has", "see", "like", "said", "was", "look", "for",
+  "you", "we", "he", "she", "me", "go", "no", "of", "are", "they", "have", "with", "do", "what",
+  "where", "who", "here", "come", "there", "one", "two", "want", "put", "love", "into", "from",
+  "little", "funny", "blue", "yellow",
+]
+
+// Tidies what an adult typed or pasted, so that "Said, WAS" gives "said" and "was".
+fn typed_sight_words(typed: Str) -> List<Text> {
+  words_in(unicode.lower(typed))
+    .map(text => if text == "i" or text.starts_with("i'") { capitalized(text) } else { text })
+}
+
+const joiners = ascii_set("'-")
+
+// A word is a run of letters, which may have an apostrophe or a hyphen inside it.
+fn words_in(typed: Str) -> List<Text> {
+  var spaced = ""
+  for letter in typed.replace("’", "'").chars {
+    spaced.push_char(if unicode.is_letter(letter) or letter is '\'' | '-' { letter } else { ' ' })
+  }
+
+  var words = List<Text>()
+  for run in spaced.words() {
+    word = run.trim_chars(joiners)
+    if not word.is_empty() { words.push(word) }
+  }
+
+  words
+}

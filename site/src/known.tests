@@ -1,0 +1,27 @@
+test "ticking a sound twice keeps it once, and unticking leaves the others" {
+  var known = Known {}
+  known.set_taught([:t, :s], true)
+  known.set_taught([:s, :a], true)
+  expect known.sounds == [:s, :a, :t]
+  known.set_taught([:a, :p], false)
+  expect known.sounds == [:s, :t]
+}
+
+test "typed sight words are tidied" {
+  expect typed_sight_words("Said, WAS") == ["said", "was"]
+  expect typed_sight_words("i i’m 'Don't!'") == ["I", "I'm", "don't"]
+  expect typed_sight_words("42 - ?") == []
+}
+
+test "typing a common word ticks it, and replacing the other words leaves the ticks" {
+  var known = Known { sight_words: ["the", "again"] }
+  known.set_other_words(["Was because", "because", "the"])
+  expect known.sight_words == ["the", "was", "because"]
+  expect known.other_words() == ["because"]
+}
+
+test "typed names get a capital and keep their other letters" {
+  var known = Known { names: ["Rex"] }
+  known.set_names(["zoë; McKay", "Ann-Marie", "Zoë"])
+  expect known.names == ["Zoë", "McKay", "Ann-Marie"]
+}

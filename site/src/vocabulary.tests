@@ -1,0 +1,37 @@
+import ./known { common_sight_words }
+
+fn texts(known: Known) -> List<Text> { Vocabulary(known).words().map(word => word.text()).sorted() }
+
+test "a child who has been taught nothing has no words" { expect texts(Known {}) == [] }
+
+test "four sounds give just the words that are made of them" {
+  expect texts(Known { sounds: [:s, :a, :t, :p] })
+    == ["Pat", "at", "past", "pat", "pats", "sap", "sat", "spat", "tap", "taps"]
+}
+
+test "knowing s and h is not knowing sh" {
+  expect not texts(Known { sounds: [:s, :h, :i, :p] }).has("ship")
+  expect texts(Known { sounds: [:sh, :i, :p] }) == ["Pip", "pip", "ship"]
+}
+
+test "one way of saying some letters doesn't bring the other" {
+  words = texts(Known { sounds: [:b, :k, :t, :oo] })
+  expect words.has("boot") and not words.has("book")
+}
+
+test "a sight word is sounded out once its sounds have been taught" {
+  by_sight = Vocabulary(Known { sight_words: ["see"] })
+  expect by_sight.words() == [:sight("see")]
+  by_sound = Vocabulary(Known { sounds: [:s, :ee], sight_words: ["see"] })
+  expect by_sound.words().map(word => word.sounds()) == [[:s, :ee]]
+}
+
+test "words from outside the bank are names or are quoted" {
+  vocabulary = Vocabulary(Known { sight_words: ["because"], names: ["Maya", "Sam"] })
+  expect vocabulary.entries.map(entry => (entry.word.text(), entry.role))
+    == [("Sam", :name), ("Maya", :name), ("because", :quoted)]
+}
+
+test "the bank has every sight word that's offered for ticking" {
+  expect common_sight_words.filter(text => not bank.has(text)) == []
+}
