@@ -17,14 +17,14 @@ s.n.ai.l=🐌 b.ee=🐝 sh.ee.p=🐑 ee.l s.ea.l g.oa.t=🐐 t.oa.d=🐸 c.r.ow_
 b.ir.d=🐦 h.a.m.s.t.er=🐹 l.o.b.s.t.er=🦞 r.oo.s.t.er=🐓 c.ow=🐮 ow.l=🦉 h.ou.n.d=🐕 h.aw.k=🦅
 
 [person]
-m.a.n=👨 k.i.d=🧒 e.l.f=🧝 g.o.b.l.i.n=👺 d.e.n.t.i.s.t=🦷 v.e.t k.i.ng=🤴 w.i.tch=🧙 qu.ee.n=👸
-c.oa.ch g.ir.l=👧 f.ar.m.er=🚜 m.o.n.s.t.er=👾 c.oo_book.k=🍳 c.l.ow.n=🤡 b.oy=👦
+k.i.d=🧒 e.l.f=🧝 g.o.b.l.i.n=👺 d.e.n.t.i.s.t=🦷 v.e.t k.i.ng=🤴 w.i.tch=🧙 qu.ee.n=👸
+c.oa.ch f.ar.m.er=🚜 m.o.n.s.t.er=👾 c.oo_book.k=🍳 c.l.ow.n=🤡
 
 [thing]
 p.a.n=🍳 p.i.n=📌 t.i.n=🥫 m.a.p=🗺️ m.a.t s.t.a.m.p p.o.t=🍲 m.o.p=🧹 c.a.p=🧢 c.a.n=🥫 p.e.n=🖊️
 n.e.t=🥅 c.u.p=🥤 m.u.g=☕ r.u.g h.a.t=🎩 b.a.g=👜 b.u.n=🍞 b.i.b f.a.n f.i.g l.i.d l.o.g d.r.u.m=🥁
 f.l.a.g=🚩 l.a.m.p=💡 p.l.u.m b.e.l.t g.i.f.t=🎁 s.l.e.d=🛷 p.l.a.n.t=🌱 n.a.p.k.i.n l.a.p.t.o.p=💻
-p.u.m.p.k.i.n=🎃 c.a.c.t.u.s=🌵 j.u.g w.i.g y.a.m=🍠 b.o.x=📦 v.e.s.t t.w.i.g s.o.ck=🧦 r.o.ck
+p.u.m.p.k.i.n=🎃 c.a.c.t.u.s=🌵 w.i.g y.a.m=🍠 b.o.x=📦 v.e.s.t t.w.i.g s.o.ck=🧦 r.o.ck
 s.t.i.ck b.r.i.ck=🧱 c.l.o.ck=⏰ b.e.ll=🔔 d.o.ll d.r.e.ss=👗 m.u.ff.i.n=🧁 sh.e.ll=🐚 d.i.sh=🍽️
 b.r.u.sh=🖌️ r.i.ng=💍 c.a_e.k=🎂 c.a_e.p r.a_e.k g.r.a_e.p=🍇 k.i_e.t=🪁 b.i_e.k=🚲 b.o_e.n=🦴
 r.o_e.p r.o_e.s_bugs=🌹 c.u_e.b=🧊 p.ai.l t.r.ay b.ee.t wh.ee.l p.ea.ch=🍑 l.ea.f=🍃 b.ea.n c.oa.t=🧥
@@ -109,7 +109,7 @@ g.e.t g.u.l.p g.r.a.b m.i.x s.n.i.ff m.u.n.ch ch.o.m.p ea.t s.t.ir s.l.ur.p c.oo
 
 # Words that the sentence patterns ask for by name.
 [helper]
-a.t i.t i.n o.n a.n.d c.a.n d.i.d n.o.t u.p i.s_bugs h.a.s_bugs h.i.s_bugs w.e.n.t w.i.ll s.p.e.ll
+a.t i.t i.n o.n a.n.d c.a.n g.o.t g.e.t d.i.d n.o.t u.p i.s_bugs h.a.s_bugs h.i.s_bugs w.e.n.t w.i.ll s.p.e.ll
 y.e.ll.s_bugs w.i.th th_this.i.s th_this.a.t l.i_e.k l.i_e.k.s s.ee l.oo_book.k f.or m.oo.n
 *I *to *my *said *was *you *we *he *she *me *go *no *of *are *they *have *do *what *where *who
 *here *come *one *love *want *put *into *from *there
@@ -149,4 +149,4 @@ f.er.n t.er.m p.er.ch p.er.k s.t.er.n s.ir f.ir f.ir.m th.ir.d s.k.ir.t s.w.ir.l
 c.ur.l c.ur.b h.ur.t t.ur.f t.oo s.oo.n n.oo.n r.oo.m r.oo.t f.oo.d m.oo.d t.oo.l h.oo.p l.oo.p
 t.oo.th h.oo_book.k h.oo_book.d w.oo_book.d w.oo_book.l f.oo_book.t n.ow h.ow d.ow.n t.ow.n g.ow.n
 f.r.ow.n ou.t p.ou.t s.p.ou.t s.n.ou.t s.ou.n.d p.ou.n.d m.ou.th s.ou.th p.ou.ch ou.ch b.oi.l s.oi.l
-c.oi.l f.oi.l s.p.oi.l j.oi.n j.oy s.oy p.aw j.aw r.aw l.aw c.l.aw f.aw.n
+c.oi.l f.oi.l s.p.oi.l j.oi.n j.oy s.oy p.aw j.aw r.aw l.aw c.l.aw f.aw.n m.a.n g.ir.l b.oy j.u.g

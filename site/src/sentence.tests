@@ -1,0 +1,77 @@
+import ./known { Known, common_sight_words }
+import ./sounds { Sound }
+
+const everything = Known { sounds: Sound.all, sight_words: common_sight_words + ["because"] }
+
+fn sentences(known: Known, count: Int) -> List<Text> {
+  vocabulary = Vocabulary(known)
+  var rng = random.new(1), texts = List<Text>()
+  for _ in 0..count {
+    sentence = compose(vocabulary, texts, edit rng, _ => 1.0) else break
+    texts.push(sentence.text())
+  }
+
+  texts
+}
+
+test "too few sounds give no sentence" {
+  expect sentences(Known {}, 1) == []
+  expect sentences(Known { sounds: [:s, :t, :p], sight_words: ["the"] }, 1) == []
+}
+
+test "four sounds give every sentence once before any comes again" {
+  texts = sentences(Known { sounds: [:s, :a, :t, :p] }, 8)
+  expect texts[..4].sorted() == ["Pat sat.", "Pat spat.", "Pat taps.", "Tap, Pat!"]
+  expect texts[4..] == texts[..4]
+}
+
+test "there are new sentences at every later point in the course" {
+  taught = each(5..=Sound.all.size)
+  expect Set.of(sentences(Known { sounds: Sound.all[..taught].list() }, 8)).size == 8
+}
+
+test "a comes before a consonant, and an before a vowel" {
+  texts = sentences(Known { sounds: [:a, :n, :t, :s, :c], sight_words: ["a"] }, 30)
+  expect texts.has("An ant sat.") and texts.has("A cat sat.")
+  expect not texts.any(text => text.lower_ascii().contains("a ant") or text.contains("An cat"))
+}
+
+test "a child's own names and sight words get into sentences" {
+  known = Known { sight_words: ["said", "because"], names: ["Maya"] }
+  expect sentences(known, 1) == ["“Because!” said Maya."]
+}
+
+test "a word with more weight comes more often" {
+  vocabulary = Vocabulary(Known { sounds: Sound.all[..12].list() })
+  var rng = random.new(2), with_kim = 0
+  for _ in 0..40 {
+    sentence =
+      compose(vocabulary, [], edit rng, word => if word.text() == "Kim" { 500.0 } else { 1.0 })
+    if sentence?.text().contains("Kim") == true { with_kim += 1 }
+  }
+
+  expect with_kim >= 20
+}
+
+test "every pattern can be filled from the bank" {
+  vocabulary = Vocabulary(everything)
+  available = wants_met_by(vocabulary)
+  var rng = random.new(3)
+  for pattern in patterns.all {
+    slots = patterns.expand(pattern, available, edit rng) else panic("can't expand {pattern}")
+    expect fill(slots, vocabulary, edit rng, _ => 1.0) is not none
+  }
+}
+
+test "every sight word that can be ticked is used in some sentence" {
+  vocabulary = Vocabulary(everything)
+  var rng = random.new(4), unused = copy common_sight_words
+  for _ in 0..400 {
+    sentence =
+      compose(vocabulary, [], edit rng, word => if unused.has(word.text()) { 50.0 } else { 1.0 })
+    tokens = sentence?.tokens else []
+    unused.retain(text => not tokens.any(token => token.word.text() == text))
+  }
+
+  expect unused == []
+}
