@@ -1,0 +1,97 @@
+// One thing to read, with the parts of it that the adult has tapped.
+import json { Json }
+import ./chain { Chain }
+import ./known { Known }
+import ./sentence { Sentence, Token }
+import ./sounds { Sound }
+import ./word { Spelling, Word }
+
+// More chains than this after one sentence would wear a child out.
+const max_troubles = 2
+
+pub type Exercise = warm_up(List<Word>) | sentence(Sentence) | chain(Chain)
+
+// A word's position on the card, and a sound's place in that word.
+pub data Tap { position: Int, place: Int }
+
+// A chain is read a word at a time, and `step` is the position of the word that's being read.
+pub data Card { exercise: Exercise, taps: List<Tap> = [], step: Size = 0 }
+
+pub Card is Json
+
+// How one word went. A sight word can be misread without having any missed sounds.
+pub data Reading { word: Word, is_misread: Bool, missed: List<Sound> }
+
+pub data Trouble { word: Spelling, sound: Sound }
+
+pub fn Exercise.is_readable(self, known: Known) -> Bool {
+  match self {
+    :warm_up(words) => words.all(word => known.can_read(word))
+    :sentence(sentence) => sentence.tokens.all(token => known.can_read(token.word))
+    :chain(chain) => chain.words.all(word => known.can_read(:sounded(word)))
+  }
+}
+
+pub fn Card.tokens(self) -> List<Token> {
+  claim every known: Known {
+    if @exercise.is_readable(known) {
+      every token in result { known.can_read(token.word) }
+    }
+  }
+
+  match @exercise {
+    :warm_up(words) => words.map(word => Token { word })
+    :sentence(sentence) => sentence.tokens
+    :chain(chain) => chain.words.map(word => Token { word: :sounded(word) })
+  }
+}
+
+pub fn Card.is_being_read(self, position: Int) -> Bool {
+  @exercise is not :chain(_) or position == @step
+}
+
+pub fn Card.has_more_steps(self) -> Bool {
+  @exercise is :chain(chain) and @step + 1 < chain.words.size
+}
+
+// A second tap on the same part takes the first one back.
+pub fn Card.toggle(edit self, tap: Tap) {
+  claim @exercise == old @exercise
+
+  if not @is_being_read(tap.position) { return }
+  if @taps.has(tap) { @taps.retain(other => other != tap) } else { @taps.push(tap) }
+}
+
+// How the words that are being read have gone.
+pub fn Card.readings(self) -> List<Reading> {
+  var readings = List<Reading>()
+  for position, token in @tokens() {
+    if not @is_being_read(position) { continue }
+    var missed = List<Sound>()
+    for place, sound in token.word.sounds() {
+      if @taps.has(Tap { position, place }) { missed.push(sound) }
+    }
+
+    is_misread = @taps.any(tap => tap.position == position)
+    readings.push(Reading { word: token.word, is_misread, missed })
+  }
+
+  readings
+}
+
+// The sounds that get a chain after this card, each with the first word that it was missed in. A
+// stumble in a chain doesn't start another, or a hard day would never end.
+pub fn Card.troubles(self) -> List<Trouble> {
+  if @exercise is :chain(_) { return [] }
+
+  var troubles = List<Trouble>()
+  for reading in @readings() {
+    :sounded(word) = reading.word else continue
+    for sound in reading.missed {
+      is_new = troubles.all(trouble => trouble.sound != sound)
+      if is_new and troubles.size < max_troubles { troubles.push(Trouble { word, sound }) }
+    }
+  }
+
+  troubles
+}
