@@ -64,6 +64,10 @@ pub fn Card.toggle(edit self, tap: Tap) {
 
 // How the words that are being read have gone.
 pub fn Card.readings(self) -> List<Reading> {
+  claim every reading in result {
+    any token in @tokens() { token.word == reading.word }
+  }
+
   var readings = List<Reading>()
   for position, token in @tokens() {
     if not @is_being_read(position) { continue }
@@ -82,6 +86,10 @@ pub fn Card.readings(self) -> List<Reading> {
 // The sounds that get a chain after this card, each with the first word that it was missed in. A
 // stumble in a chain doesn't start another, or a hard day would never end.
 pub fn Card.troubles(self) -> List<Trouble> {
+  claim every trouble in result {
+    any token in @tokens() { token.word == :sounded(trouble.word) }
+  }
+
   if @exercise is :chain(_) { return [] }
 
   var troubles = List<Trouble>()

@@ -1,0 +1,167 @@
+// One child's drill: what she knows, how she's doing, and what she reads next.
+import json { Json }
+import random { Rng }
+import time
+import ./card { Card, Reading, Tap, Trouble }
+import ./chain
+import ./known { Known }
+import ./progress { Progress }
+import ./sentence
+import ./sounds { Sound }
+import ./vocabulary { Vocabulary }
+import ./word { Word }
+
+pub const sentences_in_a_session = 8
+const max_warm_up_words = 5
+const newest_sounds = 4
+
+pub data Session {
+  day: time.Date? = none,
+  // There's one for each sentence that has been read.
+  stickers: List<Text> = [],
+  // This has the skipped sentences too, so that they don't come straight back.
+  sentences_seen: List<Text> = [],
+  words_read: Int = 0,
+  words_misread: Int = 0,
+}
+
+pub fn Session.is_complete(self) -> Bool { @stickers.size >= sentences_in_a_session }
+
+// The first card is the one that's showing, and any others are chains that wait their turn.
+pub type Drill {
+  pub readonly known: Known = Known {},
+  pub readonly progress: Progress = Progress(),
+  pub readonly session: Session = Session {},
+  pub readonly cards: List<Card> = [],
+}
+  // She is never shown a word that she hasn't the means to read, even if a sound is unticked
+  // midway.
+  claim every card in @cards { card.exercise.is_readable(@known) }
+
+pub Drill is Json
+
+pub fn Drill.new() -> Drill { Drill {} }
+
+// A sentence that has no taps is replaced, so that newly ticked sounds are used at once.
+pub fn Drill.set_known(edit self, known: Known, edit rng: Rng) {
+  claim @known == known
+
+  if @cards.first() is some(showing) and not is_worth_keeping(showing, known) { @set_card_aside() }
+  @cards.retain(card => card.exercise.is_readable(known))
+  @known = known
+  @deal(edit rng)
+}
+
+fn is_worth_keeping(card: Card, known: Known) -> Bool {
+  is_untouched_sentence = card.exercise is :sentence(_) and card.taps.is_empty()
+  card.exercise.is_readable(known) and not is_untouched_sentence
+}
+
+// Goes on with today's session, or starts one if the last was on another day.
+pub fn Drill.resume(edit self, today: time.Date, edit rng: Rng) {
+  if @session.day != today { @start_session(today, edit rng) }
+}
+
+pub fn Drill.start_session(edit self, today: time.Date, edit rng: Rng) {
+  @set_card_aside()
+  @cards.clear()
+  @progress.begin_session()
+  @session = Session { day: today }
+
+  shaky = Vocabulary(@known).only(word => @progress.is_shaky(word)).words()
+  warm_up = rng.sample(shaky, max_warm_up_words)
+  if not warm_up.is_empty() { @cards.push(Card { exercise: :warm_up(warm_up) }) }
+  @deal(edit rng)
+}
+
+pub fn Drill.toggle(edit self, tap: Tap) {
+  if edit @cards.first() is some(card) { card.toggle(tap) }
+}
+
+// Counts what has just been read, and moves on to the next word of a chain, or the next card.
+pub fn Drill.advance(edit self, edit rng: Rng) {
+  card = copy (@cards.first() else return)
+  for reading in card.readings() { @note(reading) }
+  if card.has_more_steps() {
+    @cards[0].step += 1
+    return
+  }
+
+  @remove_card()
+  if card.exercise is :sentence(read) { @session.stickers.push(read.sticker) }
+  for trouble in card.troubles() { @add_chain(trouble, edit rng) }
+  @deal(edit rng)
+}
+
+pub fn Drill.skip(edit self, edit rng: Rng) {
+  @set_card_aside()
+  @deal(edit rng)
+}
+
+// The drill as it would stand if the reading stopped here.
+pub fn Drill.so_far(self) -> Drill {
+  claim result.known == @known
+
+  var stopped = copy self
+  stopped.set_card_aside()
+  stopped
+}
+
+// A tapped word counts as misread, but the card's other words may never have been read at all.
+fn Drill.set_card_aside(edit self) {
+  claim @known == old @known
+
+  card = copy (@cards.first() else return)
+  for reading in card.readings() {
+    if reading.is_misread { @note(reading) }
+  }
+
+  @remove_card()
+}
+
+fn Drill.remove_card(edit self) {
+  card = @cards.remove(0)
+  if card.exercise is :sentence(seen) { @session.sentences_seen.push(seen.text()) }
+}
+
+fn Drill.note(edit self, reading: Reading) {
+  claim @known == old @known and @cards == old @cards
+
+  @session.words_read += 1
+  if reading.is_misread {
+    @session.words_misread += 1
+    @progress.note_misread(reading.word, reading.missed)
+  } else {
+    @progress.note_right(reading.word)
+  }
+}
+
+fn Drill.add_chain(edit self, trouble: Trouble, edit rng: Rng) {
+  proved require @known.can_read(:sounded(trouble.word))
+  claim @known == old @known
+
+  built = chain.build(trouble.word, trouble.sound, Vocabulary(@known).spellings(), edit rng)
+  @cards.push(Card { exercise: :chain(built) })
+}
+
+// Composes the next sentence, if one is due and she knows enough for one.
+fn Drill.deal(edit self, edit rng: Rng) {
+  claim @known == old @known
+
+  if not @cards.is_empty() or @session.is_complete() { return }
+  wanted = @progress.shaky_sounds() + @known.sounds.last_items(newest_sounds)
+  composed = sentence.compose(
+    Vocabulary(@known),
+    @session.sentences_seen,
+    edit rng,
+    word => weight(word, @progress, wanted),
+  )
+  if composed is some(next) { @cards.push(Card { exercise: :sentence(next) }) }
+}
+
+// Sentences lean toward shaky words, then toward the `wanted` sounds, and away from repeats.
+fn weight(word: Word, progress: Progress, wanted: [Sound]) -> F64 {
+  if progress.is_shaky(word) { return 20.0 }
+  freshness = if progress.is_from_this_session(word) { 0.3 } else { 1.0 }
+  if word.sounds().any(sound => wanted.has(sound)) { freshness * 5.0 } else { freshness }
+}

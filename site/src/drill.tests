@@ -1,0 +1,136 @@
+import ./sounds { Group }
+import ./word { Spelling }
+
+const monday = time.Date.parse("2027-01-04") else panic("not a date")
+const tuesday = time.Date.parse("2027-01-05") else panic("not a date")
+
+fn drill_knowing(sounds: List<Sound>, edit rng: Rng) -> Drill {
+  var drill = Drill()
+  drill.set_known(Known { sounds }, edit rng)
+  drill.resume(monday, edit rng)
+  drill
+}
+
+fn showing(drill: Drill) -> List<Text> { drill.cards[0].tokens().map(token => token.word.text()) }
+
+// Every sentence that's made of s, a, t and p has "Pat" in it.
+fn tap_the_a_of_pat(edit drill: Drill) {
+  drill.toggle(Tap { position: showing(drill).find("Pat") else panic("no Pat"), place: 1 })
+}
+
+fn pat() -> Word { :sounded(Spelling.parse("P.a.t") else panic("not a word")) }
+
+test "a session with no stumbles is eight sentences" {
+  var rng = random.new(1), drill = drill_knowing([:s, :a, :t, :p], edit rng)
+  for _ in 0..8 {
+    expect drill.cards[0].exercise is :sentence(_)
+    drill.advance(edit rng)
+  }
+
+  drill.advance(edit rng)
+  expect drill.cards == [] and drill.session.stickers.size == 8
+  expect drill.session.words_read == 16 and drill.session.words_misread == 0
+}
+
+test "a stumble is followed by a chain from that word, and then by a sentence" {
+  var rng = random.new(1), drill = drill_knowing([:s, :a, :t, :p], edit rng)
+  tap_the_a_of_pat(edit drill)
+  drill.advance(edit rng)
+  words = showing(drill)
+  expect drill.cards[0].exercise is :chain(built) and built.trouble == :a and words[0] == "Pat"
+  for step in 0..words.size {
+    expect drill.cards[0].step == step
+    drill.advance(edit rng)
+  }
+
+  expect drill.cards[0].exercise is :sentence(_) and drill.session.stickers.size == 1
+  expect drill.session.words_read == 2 + words.size and drill.session.words_misread == 1
+}
+
+test "a stumble in the last sentence still gets its chain" {
+  var rng = random.new(1), drill = drill_knowing([:s, :a, :t, :p], edit rng)
+  for _ in 0..7 { drill.advance(edit rng) }
+  tap_the_a_of_pat(edit drill)
+  drill.advance(edit rng)
+  expect drill.session.is_complete() and drill.cards[0].exercise is :chain(_)
+}
+
+test "skipping keeps a stumble, and gives no credit for the other words" {
+  var rng = random.new(1), drill = drill_knowing([:s, :a, :t, :p], edit rng)
+  skipped = showing(drill)
+  tap_the_a_of_pat(edit drill)
+  expect drill.so_far().progress.is_shaky(pat())
+  drill.skip(edit rng)
+  expect showing(drill) != skipped and drill.session.stickers == []
+  expect drill.progress.is_shaky(pat()) and drill.session.words_read == 1
+}
+
+test "unticking a sound takes away the card that needs it, and keeps its stumble" {
+  var rng = random.new(1), drill = drill_knowing([:s, :a, :t, :p], edit rng)
+  tap_the_a_of_pat(edit drill)
+  drill.set_known(Known { sounds: [:s, :a, :t] }, edit rng)
+  expect drill.cards == [] and drill.progress.is_shaky(pat())
+}
+
+test "ticking another sound leaves a tapped sentence where it is" {
+  var rng = random.new(1), drill = drill_knowing([:s, :a, :t, :p], edit rng)
+  tap_the_a_of_pat(edit drill)
+  cards = copy drill.cards
+  drill.set_known(Known { sounds: Group.first.sounds() }, edit rng)
+  expect drill.cards == cards
+}
+
+test "another day's session warms up with the words that were shaky" {
+  var rng = random.new(1), drill = drill_knowing([:s, :a, :t, :p], edit rng)
+  drill.advance(edit rng)
+  tap_the_a_of_pat(edit drill)
+  drill.resume(monday, edit rng)
+  expect drill.session.stickers.size == 1
+  drill.resume(tuesday, edit rng)
+  expect drill.session.stickers == [] and drill.cards[0].exercise == :warm_up([pat()])
+  drill.advance(edit rng)
+  expect drill.progress.is_secure(pat()) and drill.session.stickers == []
+}
+
+test "sentences lean toward a sound that was missed" {
+  var rng = random.new(1), drill = drill_knowing(Sound.all, edit rng), counts = List<Int>()
+  for _ in 0..2 {
+    var with_u = 0
+    for _ in 0..100 {
+      drill.skip(edit rng)
+      if drill.cards[0].tokens().any(token => token.word.sounds().has(:u)) { with_u += 1 }
+    }
+
+    counts.push(with_u)
+    drill.progress.note_misread(:sight("nut"), [:u])
+  }
+
+  expect counts[1] * 2 > counts[0] * 3
+}
+
+type Step = tap(u8, u8) | advance | skip | teach(Group) | forget(Sound) | new_session
+
+test "whatever the adult does, only taught sounds show, and the drill reads back from JSON" (
+  seed: u8,
+  steps: List<Step>,
+) {
+  var rng = random.new(seed), drill = drill_knowing(Group.first.sounds(), edit rng)
+  for step in steps.first_items(12) {
+    var known = copy drill.known
+    match step {
+      :tap(position, place) => drill.toggle(Tap { position: position % 2, place: place % 2 })
+      :advance => drill.advance(edit rng)
+      :skip => drill.skip(edit rng)
+      :teach(group) => known.set_taught(group.sounds(), true)
+      :forget(sound) => known.set_taught([sound], false)
+      :new_session => drill.start_session(tuesday, edit rng)
+    }
+
+    if known != drill.known { drill.set_known(known, edit rng) }
+    for token in drill.cards.flat_map(card => card.tokens()) {
+      expect token.word is :sounded(word) and word.sounds.all(sound => known.sounds.has(sound))
+    }
+  }
+
+  expect json.try_decode<Drill>(json.encode(drill)) == drill
+}
