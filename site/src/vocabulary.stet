@@ -40,6 +40,9 @@ pub fn Vocabulary.only(self, keep: pure fn(Word) -> Bool) -> Vocabulary {
 // Each word once, though it may have several roles.
 pub fn Vocabulary.words(self) -> List<Word> {
   claim every word in result { @known.can_read(word) }
+  claim every word in result {
+    any entry in @entries { entry.word == word }
+  }
 
   var seen = Set<Word>(), words = List<Word>()
   for entry in @entries {

@@ -1,0 +1,89 @@
+// Chooses what goes on the take-home page.
+import random { Rng }
+import ./known { Known }
+import ./progress { Progress }
+import ./sentence { Sentence }
+import ./vocabulary { Vocabulary }
+import ./word { Word }
+
+const max_secure = 16
+const max_shaky = 4
+pub const secure_for_each_shaky = 3
+const max_sentences = 4
+
+pub data Sheet { words: List<Word>, sentences: List<Sentence> }
+
+pub fn Sheet.new(known: Known, progress: Progress, edit rng: Rng) -> Sheet {
+  claim every word in result.words { known.can_read(word) }
+  claim is_mostly_secure(result.words, progress)
+  claim every line in result.sentences {
+    every token in line.tokens {
+      known.can_read(token.word) and progress.is_secure(token.word)
+    }
+  }
+
+  vocabulary = Vocabulary(known)
+  secure = vocabulary.only(word => progress.is_secure(word))
+  shaky = vocabulary.only(word => progress.is_shaky(word))
+  words = mix(secure.words(), shaky.words(), progress, edit rng)
+  Sheet { words, sentences: sentences_from(secure, edit rng) }
+}
+
+// No word is new to her, at most four are shaky, and those are at most a quarter of them all.
+spec fn is_mostly_secure(words: [Word], progress: Progress) -> Bool {
+  shaky = words.count(word => progress.is_shaky(word))
+  shaky <= 4
+    and 4 * shaky <= words.size
+    and every word in words { progress.is_secure(word) or progress.is_shaky(word) }
+}
+
+fn mix(secure: [Word], shaky: [Word], progress: Progress, edit rng: Rng) -> List<Word> {
+  proved require every word in secure { progress.is_secure(word) }
+  proved require every word in shaky { progress.is_shaky(word) }
+  claim is_mostly_secure(result, progress)
+  claim every word in result { secure.has(word) or shaky.has(word) }
+
+  // The shaky words aren't just left out.
+  claim if secure.size >= 3 and shaky.size >= 1 {
+    result.count(word => progress.is_shaky(word)) >= 1
+  }
+
+  easy = choose(secure, max_secure, progress, edit rng)
+  hard = choose(shaky, min(max_shaky, easy.size / secure_for_each_shaky), progress, edit rng)
+  prove easy.count(word => progress.is_shaky(word)) == 0
+  prove hard.count(word => progress.is_shaky(word)) == hard.size
+  var words = easy + hard
+  rng.shuffle(edit words)
+  words
+}
+
+// This session's words come before older ones.
+fn choose(words: [Word], count: Size, progress: Progress, edit rng: Rng) -> List<Word> {
+  claim result.size == min(count, words.size)
+  claim every word in result { words.has(word) }
+
+  var chosen = words.list()
+  rng.shuffle(edit chosen)
+  chosen.sort_by(word => not progress.is_from_this_session(word))
+  chosen.truncate(count)
+  chosen
+}
+
+fn sentences_from(vocabulary: Vocabulary, edit rng: Rng) -> List<Sentence> {
+  claim every line in result { sentence.is_drawn_from(line, vocabulary) }
+
+  var lines = List<Sentence>()
+  while lines.size < max_sentences {
+    used = lines.map(line => line.text())
+    next = sentence.compose(vocabulary, used, edit rng, word => weight(word, lines)) else break
+    if used.has(next.text()) { break }
+    lines.push(next)
+  }
+
+  lines
+}
+
+// A word that's already in one of the sentences is less likely to come again.
+fn weight(word: Word, lines: [Sentence]) -> F64 {
+  if lines.any(line => line.tokens.any(token => token.word == word)) { 0.1 } else { 1.0 }
+}
