@@ -49,6 +49,7 @@ pub table Sound | letters: Str | example: Str | picture: Str | group: Group {
   ll            | "ll"         | "bell"       | "🔔"         | :endings
   ss            | "ss"         | "dress"      | "👗"         | :endings
   zz            | "zz"         | "buzz"       | "🐝"         | :endings
+  tch           | "tch"        | "witch"      | "🧙"         | :endings
   sh            | "sh"         | "ship"       | "🚢"         | :teams
   ch            | "ch"         | "chick"      | "🐤"         | :teams
   th            | "th"         | "thumb"      | "👍"         | :teams
@@ -56,7 +57,6 @@ pub table Sound | letters: Str | example: Str | picture: Str | group: Group {
   wh            | "wh"         | "whale"      | "🐳"         | :teams
   ng            | "ng"         | "ring"       | "💍"         | :teams
   nk            | "nk"         | "wink"       | "😉"         | :teams
-  tch           | "tch"        | "witch"      | "🧙"         | :teams
   a_e           | "a"          | "cake"       | "🎂"         | :silent_e
   i_e           | "i"          | "bike"       | "🚲"         | :silent_e
   o_e           | "o"          | "bone"       | "🦴"         | :silent_e

@@ -1,0 +1,165 @@
+.setup {
+  display: grid;
+  grid-template-columns: minmax(0, 1fr) 22rem;
+  gap: 2.5rem;
+  align-items: start;
+}
+
+.choices {
+  display: grid;
+  gap: 1.5rem;
+}
+
+.group header {
+  display: flex;
+  flex-wrap: wrap;
+  align-items: baseline;
+  column-gap: 1rem;
+  margin-bottom: 0.6rem;
+}
+
+.group header button {
+  font-size: 0.875rem;
+}
+
+.tiles {
+  display: grid;
+  grid-template-columns: repeat(auto-fill, minmax(5.6rem, 1fr));
+  gap: 0.55rem;
+}
+
+.tile {
+  --tone: var(--consonant);
+  position: relative;
+  display: flex;
+  flex-direction: column;
+  align-items: center;
+  gap: 0;
+  padding: 0.35rem 0.2rem 0.5rem;
+  border: 2px dashed color-mix(in srgb, var(--muted-foreground) 35%, transparent);
+  border-radius: 0.9rem;
+  color: var(--muted-foreground);
+  transition: background-color 0.15s;
+}
+
+.tile.vowel {
+  --tone: var(--vowel);
+}
+
+/* The checkbox itself covers the tile, unseen, so that it takes the clicks and the focus. */
+.tile input {
+  position: absolute;
+  inset: 0;
+  z-index: 1;
+  width: 100%;
+  height: 100%;
+  margin: 0;
+  opacity: 0;
+  cursor: pointer;
+}
+
+.tile:hover {
+  border-color: var(--tone);
+}
+
+.tile:has(:focus-visible) {
+  outline: 3px solid var(--ring);
+  outline-offset: 2px;
+}
+
+.tile:has(:checked) {
+  border: 2px solid var(--tone);
+  background: color-mix(in srgb, var(--tone) 9%, var(--paper));
+  box-shadow: 0 3px 0 var(--tone);
+  color: var(--tone);
+}
+
+.tile:has(:checked)::after {
+  content: "✓";
+  position: absolute;
+  inset: 0.15rem 0.4rem auto auto;
+  font-size: 0.8rem;
+}
+
+.letters {
+  font: 700 2rem / 1.3 var(--font-reading);
+}
+
+.example {
+  display: flex;
+  gap: 0.25em;
+  font-size: 0.78rem;
+  font-weight: 400;
+}
+
+.tile:not(:has(:checked)) .picture {
+  filter: grayscale(1) opacity(0.6);
+}
+
+.preview {
+  position: sticky;
+  top: 1.5rem;
+  display: grid;
+  gap: 1rem;
+  padding: 1.5rem;
+  border-radius: 1.25rem;
+  background: var(--paper);
+  box-shadow: var(--lift);
+  text-align: center;
+}
+
+.count strong {
+  display: block;
+  font: 700 3rem / 1.1 var(--font-heading);
+  color: var(--primary-text);
+}
+
+.sample {
+  display: flex;
+  flex-wrap: wrap;
+  place-content: center;
+  gap: 0.15em 0.4em;
+  min-height: 8.5rem;
+  font-size: 2rem;
+}
+
+.another {
+  justify-self: center;
+}
+
+.hint {
+  color: var(--muted-foreground);
+}
+
+@media (max-width: 56rem) {
+  .setup {
+    grid-template-columns: minmax(0, 1fr);
+    gap: 1.5rem;
+  }
+
+  .tiles {
+    grid-template-columns: repeat(auto-fill, minmax(4.9rem, 1fr));
+    gap: 0.45rem;
+  }
+
+  .preview {
+    inset: auto auto 0.5rem;
+    z-index: 2;
+    gap: 0.4rem;
+    padding: 0.75rem 1rem;
+  }
+
+  .count strong {
+    display: inline;
+    font-size: 1.1rem;
+  }
+
+  .sample {
+    min-height: 0;
+    font-size: 1.25rem;
+  }
+
+  .another {
+    display: none;
+  }
+}

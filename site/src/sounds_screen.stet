@@ -1,0 +1,100 @@
+// The first screen, where the adult ticks what has been taught.
+import icons { Icon }
+import random
+import ./saved
+import ./sentence { Sentence }
+import ./sounds { Group, Sound }
+import ./vocabulary { Vocabulary }
+import ./word_view { MarkedWord }
+
+pub view SoundsScreen() {
+  <div class="setup">
+    <div class="choices">
+      <hgroup>
+        <h2>"Which sounds have been taught?"</h2>
+        <p>"Every word on the next screens is built from the ones that you tick."</p>
+      </hgroup>
+      for group in Group.all { <GroupOfSounds group={group}/> }
+    </div>
+    <Preview/>
+  </div>
+}
+
+fn set_taught(sounds: [Sound], is_taught: Bool) {
+  saved.change_known(known => known.set_taught(sounds, is_taught))
+}
+
+view GroupOfSounds(group: Group) {
+  live up_to_here = Sound.all.filter(sound => Int(sound.group) <= Int(group))
+  live has_all_so_far = @up_to_here.all(sound => saved.taught.sounds.has(sound))
+
+  <section class="group" aria-label={group.title}>
+    <header>
+      <h3>{group.title}</h3>
+      if @has_all_so_far {
+        <button
+          class="link"
+          aria-label="Untick these: {group.title}"
+          on.click={set_taught(group.sounds(), false)}
+        >
+          "Untick these"
+        </button>
+      } else {
+        <button
+          class="link"
+          aria-label="Tick all up to here: {group.title}"
+          on.click={set_taught(@up_to_here, true)}
+        >
+          "Tick all up to here"
+        </button>
+      }
+    </header>
+    <div class="tiles">
+      for sound in group.sounds() { <Tile sound={sound}/> }
+    </div>
+  </section>
+}
+
+view Tile(sound: Sound) {
+  <label class="tile" class.vowel={sound.is_vowel()}>
+    <input
+      type="checkbox"
+      aria-label={sound.description()}
+      checked={saved.taught.sounds.has(sound)}
+      on.change={set_taught([sound], checked)}
+    />
+    <span class="letters">{sound.label()}</span>
+    <span class="example"><span class="picture">{sound.picture}</span>{sound.example}</span>
+  </label>
+}
+
+// Shows what the ticks add up to, with a sentence that changes as they do.
+view Preview() {
+  var seed = 1
+  live word_count = saved.readable.words().count(word => word is :sounded(_))
+  live sample = sample_sentence(saved.readable, @seed)
+
+  <aside class="preview" aria-label="Preview">
+    <p class="count" role="status">
+      <strong>{@word_count.with_commas()}</strong>
+      if @word_count == 1 { " word to sound out" } else { " words to sound out" }
+    </p>
+    if @sample is some(line) {
+      <p class="sample">
+        for i, token in line.tokens key i { <MarkedWord token={token}/> }
+      </p>
+      <button class="ghost small another" on.click={@seed += 1}>
+        <Icon name={icons.dices}/>"Show another"
+      </button>
+    } else {
+      <p class="hint">
+        "There isn't enough for a sentence yet. Ticking s, a, t and p makes the first one."
+      </p>
+    }
+  </aside>
+}
+
+fn sample_sentence(vocabulary: Vocabulary, seed: Int) -> Sentence? {
+  var rng = random.new(seed)
+  sentence.compose(vocabulary, [], edit rng, _ => 1.0)
+}

@@ -1,0 +1,29 @@
+import test_tabs { css, open_tab }
+
+with test_tabs
+
+test "the first sentence appears once there are sounds enough for one" {
+  tab = open_tab("/")
+  expect tab.texts(css(".count")) == ["0 words to sound out"]
+  for label in ["a as in apple", "t as in tent"] { tab.click(label) }
+  expect tab.texts(css(".count")) == ["1 word to sound out"] and tab.count(css(".sample")) == 0
+  for label in ["s as in sun", "p as in pig"] { tab.click(label) }
+  expect tab.texts(css(".count")) == ["10 words to sound out"]
+  expect tab.texts(css(".sample .word")).any(word => word.starts_with("P a t"))
+}
+
+test "one button ticks everything up to a group, and then unticks just that group" {
+  tab = open_tab("/")
+  tab.click("Tick all up to here: Next sounds")
+  expect tab.count(css(".tile :checked")) == 12
+  tab.click("Untick these: Next sounds")
+  expect tab.count(css(".tile :checked")) == 6 and tab.is_checked("n as in nut")
+}
+
+test "the ticks outlast a reload, and reach a second tab" {
+  (tab, other) = (open_tab("/"), open_tab("/"))
+  tab.click("oo as in book")
+  tab.reload()
+  expect tab.is_checked("oo as in book") and not tab.is_checked("oo as in moon")
+  expect other.is_checked("oo as in book")
+}

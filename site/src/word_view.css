@@ -1,0 +1,69 @@
+.word {
+  display: inline-flex;
+  align-items: start;
+  font-family: var(--font-reading);
+  line-height: 1.25;
+  white-space: nowrap;
+}
+
+.part {
+  --stroke: max(2px, 0.055em);
+  position: relative;
+  padding: 0 0.035em 0.34em;
+}
+
+.part::after {
+  content: "";
+  position: absolute;
+  inset: auto 0 0.14em;
+  width: 0.13em;
+  height: 0.13em;
+  margin-inline: auto;
+  border-radius: 1em;
+  background: var(--sound-mark);
+}
+
+.part[data-shape="team"]::after {
+  width: calc(100% - 0.24em);
+}
+
+.part[data-shape="whole_word"]::after {
+  content: "♥";
+  inset: auto 0 0.2em;
+  width: auto;
+  height: auto;
+  font-size: 0.28em;
+  line-height: 1.2;
+  text-align: center;
+  color: var(--heart);
+  background: none;
+}
+
+/* A vowel, the part after it and the silent e each draw a piece of one loop. */
+.part[data-shape="vowel_before_e"]::after,
+.part[data-shape="silent_e"]::after {
+  inset-block: auto 0;
+  width: 50%;
+  height: 0.27em;
+  border: solid var(--sound-mark);
+  background: none;
+}
+
+.part[data-shape="vowel_before_e"]::after {
+  margin-inline: auto 0;
+  border-width: 0 0 var(--stroke) var(--stroke);
+  border-radius: 0 0 0 0.27em;
+}
+
+.part[data-shape="silent_e"]::after {
+  margin-inline: 0 auto;
+  border-width: 0 var(--stroke) var(--stroke) 0;
+  border-radius: 0 0 0.27em;
+}
+
+.part[data-shape="vowel_before_e"] + .part::before {
+  content: "";
+  position: absolute;
+  inset: auto 0 0;
+  border-bottom: var(--stroke) solid var(--sound-mark);
+}
