@@ -123,6 +123,11 @@
   font-size: 2rem;
 }
 
+.sight-count {
+  margin-top: -0.75rem;
+}
+
+.sight-count,
 .another {
   justify-self: center;
 }
@@ -157,6 +162,10 @@
   .sample {
     min-height: 0;
     font-size: 1.25rem;
+  }
+
+  .sight-count {
+    margin-top: -0.25rem;
   }
 
   .another {

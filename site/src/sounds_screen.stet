@@ -3,6 +3,7 @@ import icons { Icon }
 import random
 import ./saved
 import ./sentence { Sentence }
+import ./sight_words_view { SightWords }
 import ./sounds { Group, Sound }
 import ./vocabulary { Vocabulary }
 import ./word_view { MarkedWord }
@@ -15,6 +16,7 @@ pub view SoundsScreen() {
         <p>"Every word on the next screens is built from the ones that you tick."</p>
       </hgroup>
       for group in Group.all { <GroupOfSounds group={group}/> }
+      <SightWords/>
     </div>
     <Preview/>
   </div>
@@ -72,6 +74,7 @@ view Tile(sound: Sound) {
 view Preview() {
   var seed = 1
   live word_count = saved.readable.words().count(word => word is :sounded(_))
+  live sight_count = saved.readable.words().size - @word_count
   live sample = sample_sentence(saved.readable, @seed)
 
   <aside class="preview" aria-label="Preview">
@@ -79,6 +82,9 @@ view Preview() {
       <strong>{@word_count.with_commas()}</strong>
       if @word_count == 1 { " word to sound out" } else { " words to sound out" }
     </p>
+    <button class="link sight-count" on.click={Window.scroll_to("sight-words")}>
+      if @sight_count == 0 { "Add sight words" } else { "and {@sight_count} known by sight" }
+    </button>
     if @sample is some(line) {
       <p class="sample">
         for i, token in line.tokens key i { <MarkedWord token={token}/> }

@@ -1,0 +1,56 @@
+// The child's list of sight words.
+import widgets/combobox { MultiSelect, Option }
+import ./known { common_sight_words }
+import ./saved
+
+pub view SightWords() {
+  <section id="sight-words" class="sight-words" aria-label="Sight words">
+    <hgroup>
+      <h2>"Which words are known by sight?"</h2>
+      <p>
+        "These are read whole, and are marked with a heart until their sounds have been taught."
+      </p>
+    </hgroup>
+    <div class="common">
+      for text in common_sight_words {
+        <label>
+          <input
+            type="checkbox"
+            checked={saved.taught.sight_words.has(text)}
+            on.change={saved.change_known(known => known.set_sight_word(text, checked))}
+          />
+          {text}
+        </label>
+      }
+    </div>
+    <div class="columns">
+      <WordList
+        label="Names"
+        hint="Add the child's own name, or a friend's or a pet's, and it will star in sentences."
+        words={saved.taught.names}
+        on.change={saved.change_known(known => known.set_names(value))}
+      />
+      <WordList
+        label="Other sight words"
+        hint="Type a word and press Enter, or paste a whole list."
+        words={saved.taught.other_words()}
+        on.change={saved.change_known(known => known.set_other_words(value))}
+      />
+    </div>
+  </section>
+}
+
+view WordList(label: Str, hint: Str, words: [Text], on.change: List<Text>) {
+  <div class="word-list">
+    <h3>{label}</h3>
+    <MultiSelect
+      aria-label={label}
+      autocapitalize="off"
+      chosen={words.map(text => Option { value: text, label: text })}
+      options={[]}
+      allows_custom={true}
+      on.change={on.change(value.map(option => option.value))}
+    />
+    <small class="muted">{hint}</small>
+  </div>
+}
