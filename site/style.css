@@ -17,10 +17,11 @@
   --sound-mark: light-dark(#2a9d8f, #5fcfc0);
   --heart: light-dark(#e0527a, #f58aa8);
   --stumble: light-dark(#ffd769, #75590c);
+  --outline: light-dark(#d5cab6, #57524a);
   --lift: 0 1px 2px #4a35101f, 0 8px 28px #4a351014;
 }
 
-body {
+html {
   background: var(--desk);
   /* A ligature would run the two letters of ff together. */
   font-variant-ligatures: none;
@@ -53,4 +54,55 @@ h1 .team {
 
 h2 {
   font-size: 1.6rem;
+}
+
+[role="tablist"] {
+  gap: 0.25rem;
+  padding: 0.25rem;
+  border: none;
+  border-radius: 2rem;
+  background: var(--paper);
+  box-shadow: var(--lift);
+}
+
+[role="tab"] {
+  height: 2.5rem;
+  margin: 0;
+  padding-inline: 1rem;
+  border: none;
+  border-radius: 2rem;
+  box-shadow: none;
+}
+
+[role="tab"][aria-selected="true"] {
+  background: var(--primary);
+  color: var(--primary-foreground);
+}
+
+.step-number {
+  opacity: 0.75;
+}
+
+button.big {
+  min-height: 3.25rem;
+  padding-inline: 1.5rem;
+  border-radius: 2rem;
+  font-size: 1.1rem;
+}
+
+.notice {
+  display: grid;
+  justify-items: center;
+  gap: 1.5rem;
+  padding: 4rem 1.25rem;
+  border-radius: 1.5rem;
+  background: var(--paper);
+  box-shadow: var(--lift);
+  text-align: center;
+}
+
+@media (prefers-reduced-motion: reduce) {
+  * {
+    animation: none !important;
+  }
 }

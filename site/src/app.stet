@@ -1,10 +1,13 @@
 import site
+import widgets/tabs
+import ./reading_screen { ReadingScreen }
 import ./sounds_screen { SoundsScreen }
+import ./steps { Step }
 
 const config = site.Config { base: "./" }
 
 view Page() {
-  <div class="page">
+  <div id="top" class="page">
     <header class="masthead">
       <h1>
         "Sentences "
@@ -15,7 +18,25 @@ view Page() {
         <span class="team">"Ou"</span>
         "t"
       </h1>
+      <tabs.Tabs
+        id="steps"
+        aria-label="Steps"
+        items={Step.all}
+        selected={steps.current}
+        on.select={steps.show(value)}
+      >
+        view label(step) {
+          <span class="step-number" aria-hidden="true">{Int(step) + 1}</span> {step.title}
+        }
+      </tabs.Tabs>
     </header>
-    <main><SoundsScreen/></main>
+    <main>
+      <tabs.Panel id="steps">
+        match steps.current {
+          :sounds => <SoundsScreen/>
+          :read => <ReadingScreen/>
+        }
+      </tabs.Panel>
+    </main>
   </div>
 }

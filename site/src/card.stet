@@ -54,6 +54,10 @@ pub fn Card.has_more_steps(self) -> Bool {
   @exercise is :chain(chain) and @step + 1 < chain.words.size
 }
 
+pub fn Card.tapped_places(self, position: Int) -> List<Int> {
+  @taps.filter(tap => tap.position == position).map(tap => tap.place)
+}
+
 // A second tap on the same part takes the first one back.
 pub fn Card.toggle(edit self, tap: Tap) {
   claim @exercise == old @exercise

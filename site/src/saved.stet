@@ -1,23 +1,63 @@
 // The page's state, which is kept in the browser, and the ways in which the screens change it.
+import locale
 import random { Rng }
 import storage
+import time
+import extra/undo
+import ./card { Tap }
 import ./drill { Drill }
 import ./known { Known }
 import ./roster { Roster }
 import ./vocabulary { Vocabulary }
 
-live slot = storage.slot("readers", Roster {})
+// The earlier states of the drill, for the Back button.
+var history = undo.History<Drill>.new(max_steps: 50)
+
+live slot = storage.slot("readers", Roster {}, on.outside_change: @history.clear())
 
 pub live reader = @slot.value.current
 pub live taught = @reader.drill.known
 pub live readable = Vocabulary(@taught)
+pub live can_go_back = @history.can_undo()
 
 pub fn change_known(change: pure fn(edit Known)) {
+  // Going back would otherwise undo the ticks too.
+  @history.clear()
   change_drill((drill, rng) => {
     var known = copy drill.known
     change(edit known)
     drill.set_known(known, edit rng)
   })
+}
+
+// Goes on with today's session, or starts one.
+pub fn resume() {
+  today = local_day()
+  if @reader.drill.session.day != today { @history.clear() }
+  change_drill((drill, rng) => drill.resume(today, edit rng))
+}
+
+pub fn start_session() {
+  today = local_day()
+  @history.clear()
+  change_drill((drill, rng) => drill.start_session(today, edit rng))
+}
+
+pub fn toggle(tap: Tap) { change_drill((drill, _) => drill.toggle(tap)) }
+
+pub fn advance() {
+  @history.record(@reader.drill)
+  change_drill((drill, rng) => drill.advance(edit rng))
+}
+
+pub fn skip() {
+  @history.record(@reader.drill)
+  change_drill((drill, rng) => drill.skip(edit rng))
+}
+
+pub fn go_back() {
+  var earlier = copy @reader.drill
+  if @history.undo(edit earlier) { change_drill((drill, _) => drill = copy earlier) }
 }
 
 fn change_drill(change: pure fn(edit Drill, edit Rng)) {
@@ -26,4 +66,8 @@ fn change_drill(change: pure fn(edit Drill, edit Rng)) {
     var rng = random.new(seed)
     change(edit roster.current.drill, edit rng)
   })
+}
+
+fn local_day() -> time.Date {
+  locale.local_date(Clock.now()) else panic("the clock has no date")
 }

@@ -8,7 +8,7 @@ pub view SightWords() {
     <hgroup>
       <h2>"Which words are known by sight?"</h2>
       <p>
-        "These are read whole, and are marked with a heart until their sounds have been taught."
+        "These can be used even if they can't be sounded out. Then they're read whole, and have a heart."
       </p>
     </hgroup>
     <div class="common">

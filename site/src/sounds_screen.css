@@ -36,7 +36,7 @@
   align-items: center;
   gap: 0;
   padding: 0.35rem 0.2rem 0.5rem;
-  border: 2px dashed color-mix(in srgb, var(--muted-foreground) 35%, transparent);
+  border: 2px dashed var(--outline);
   border-radius: 0.9rem;
   color: var(--muted-foreground);
   transition: background-color 0.15s;

@@ -5,6 +5,7 @@ import ./saved
 import ./sentence { Sentence }
 import ./sight_words_view { SightWords }
 import ./sounds { Group, Sound }
+import ./steps
 import ./vocabulary { Vocabulary }
 import ./word_view { MarkedWord }
 
@@ -91,6 +92,9 @@ view Preview() {
       </p>
       <button class="ghost small another" on.click={@seed += 1}>
         <Icon name={icons.dices}/>"Show another"
+      </button>
+      <button class="primary big" on.click={steps.go_to(:read)}>
+        "Start reading"<Icon name={icons.arrow_right}/>
       </button>
     } else {
       <p class="hint">

@@ -12,6 +12,38 @@
   padding: 0 0.035em 0.34em;
 }
 
+button.part {
+  display: block;
+  min-width: 0.5em;
+  border-radius: 0.16em;
+  font: inherit;
+  text-align: center;
+  touch-action: manipulation;
+  transition: background-color 0.15s;
+}
+
+@media (hover: hover) {
+  button.part:hover {
+    background: color-mix(in srgb, var(--stumble) 25%, transparent);
+  }
+}
+
+button.part[aria-pressed="true"] {
+  background: var(--stumble);
+}
+
+button.changed {
+  color: var(--consonant);
+  animation: drop-in 0.35s ease-out;
+}
+
+@keyframes drop-in {
+  from {
+    translate: 0 -0.4em;
+    opacity: 0;
+  }
+}
+
 .part::after {
   content: "";
   position: absolute;

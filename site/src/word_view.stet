@@ -10,6 +10,33 @@ pub view MarkedWord(token: Token) {
   </WordFrame>
 }
 
+// `tapped` has the places of the sounds that were misread, and `changed` that of a sound to point
+// out.
+pub view TappableWord(token: Token, tapped: [Int], changed: Int? = none, on.tap: Int) {
+  <WordFrame token={token}>
+    view part(part) {
+      <button
+        class="part plain"
+        class.changed={part.place == changed}
+        data-shape={part.shape.name}
+        aria-label={name_of(part, token)}
+        aria-pressed={tapped.has(part.place)}
+        on.click={on.tap(part.place)}
+      >
+        {part.letters}
+      </button>
+    }
+  </WordFrame>
+}
+
+fn name_of(part: Part, token: Token) -> Text {
+  match part.shape {
+    :whole_word => "sight word {token.word.text()}"
+    :silent_e => "silent e in {token.word.text()}"
+    else => "{part.letters} in {token.word.text()}"
+  }
+}
+
 view WordFrame(token: Token, part: view(Part)) {
   <span class="word" role="group" aria-label={token.word.text()}>
     if not token.before.is_empty() { <span class="punctuation">{token.before}</span> }

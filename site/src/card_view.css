@@ -1,0 +1,87 @@
+.stage {
+  display: flex;
+  flex-direction: column;
+  align-items: center;
+  gap: 0.75rem;
+  min-height: min(28rem, 100dvh - 17rem);
+  padding: 1.25rem clamp(0.5rem, 3vw, 2.5rem);
+  border-radius: 1.5rem;
+  background: var(--paper);
+  box-shadow: var(--lift);
+  text-align: center;
+}
+
+h2 {
+  font-size: 1rem;
+  color: var(--muted-foreground);
+}
+
+.line {
+  display: flex;
+  flex: 1;
+  flex-wrap: wrap;
+  place-content: center;
+  gap: 0.15em 0.7em;
+  font-size: clamp(2.6rem, 7vw, 5.25rem);
+  user-select: none;
+}
+
+.line.spaced {
+  column-gap: 1.3em;
+}
+
+.line.single {
+  font-size: clamp(3rem, 13vw, 7.5rem);
+}
+
+.links {
+  display: flex;
+  flex-wrap: wrap;
+  justify-content: center;
+  gap: 0.5rem 0;
+  margin: 0;
+  padding: 0;
+  list-style: none;
+  font: clamp(1rem, 2.5vw, 1.35rem) / 1.3 var(--font-reading);
+}
+
+/* Each link overlaps the next a little, as those of a paper chain do. */
+.links li {
+  min-width: 4.2em;
+  min-height: 2.1em;
+  margin: 0 -0.25em;
+  padding: 0.3em 1em;
+  border: 3px solid var(--sound-mark);
+  border-radius: 2em;
+}
+
+.links li:empty {
+  border-color: var(--border);
+}
+
+.links li[aria-current] {
+  font-weight: 700;
+}
+
+.links li.missed {
+  background: color-mix(in srgb, var(--stumble) 60%, transparent);
+}
+
+.caption {
+  font-size: 1.1rem;
+}
+
+.advice {
+  display: flex;
+  flex-wrap: wrap;
+  align-items: center;
+  justify-content: center;
+  gap: 0.4rem;
+  min-height: 2.25rem;
+}
+
+.tip {
+  padding: 0.3rem 0.9rem;
+  border-radius: 2rem;
+  background: color-mix(in srgb, var(--stumble) 45%, transparent);
+}

@@ -1,0 +1,30 @@
+// Steps and questions that the page tests share.
+import test_tabs { BrowserTab, css, open_tab, role, wait }
+
+// With sh, o, p and i, the only sentence is "Shop, Pip!", and the only other words are "ship",
+// "pip" and "pop". So a test can know what every card will be.
+pub fn open_shop_pip() -> BrowserTab {
+  tab = open_tab("/")
+  for sound in ["sh as in ship", "o as in octopus", "p as in pig", "i as in insect"] {
+    tab.click(sound)
+  }
+
+  tab.click("Start reading")
+  tab
+}
+
+// Presses the main button, and leaves time for the child to read.
+pub fn next(tab: BrowserTab, times: Int = 1) {
+  for _ in 0..times {
+    tab.click(css("#next"))
+    wait(1s)
+  }
+}
+
+pub fn parts(tab: BrowserTab) -> List<Text> { tab.texts(css(".stage .part")) }
+
+pub fn tapped(tab: BrowserTab) -> List<Text> { tab.texts(css(".part[aria-pressed=true]")) }
+
+pub fn heading(tab: BrowserTab) -> Text { tab.texts(css("main h2")).join(" | ") }
+
+pub fn open_step(tab: BrowserTab, title: Str) { tab.click(role(:tab, title)) }

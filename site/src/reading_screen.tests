@@ -1,0 +1,150 @@
+import test_tabs { css, open_tab, wait }
+import ./helpers { heading, next, open_shop_pip, open_step, parts, tapped }
+
+with test_tabs
+
+test "with too few sounds, the adult is sent back to tick some" {
+  tab = open_tab("/")
+  open_step(tab, "Read")
+  tab.click("Choose sounds")
+  expect tab.is_visible("Which sounds have been taught?")
+}
+
+test "a team is tapped as one part, and a second tap takes that back" {
+  tab = open_shop_pip()
+  expect parts(tab) == ["Sh", "o", "p", "P", "i", "p"]
+  expect tab.texts(css(".punctuation")) == [",", "!"]
+  tab.click("Sh in shop")
+  expect tapped(tab) == ["Sh"] and tab.texts(css(".tip")) == ["🚢 sh as in ship"]
+  expect tab.is_visible("Practice sh")
+  tab.click("Sh in shop")
+  expect tapped(tab) == [] and tab.is_visible("Next")
+}
+
+test "a stumble leads to a chain, which is read a word at a time and stops when none fits" {
+  tab = open_shop_pip()
+  tab.click("Sh in shop")
+  next(tab)
+  expect heading(tab) == "Word chain for sh as in ship" and parts(tab) == ["sh", "o", "p"]
+  expect tapped(tab) == [] and tab.texts(css(".links li")) == ["shop", "", ""]
+  next(tab)
+  expect parts(tab) == ["sh", "i", "p"] and tab.texts(css(".changed")) == ["i"]
+  expect tab.texts(css(".caption")) == ["Change o to i."]
+  tab.click("i in ship")
+  next(tab)
+  expect tab.texts(css(".links li")) == ["shop", "ship", "pip"]
+  expect tab.texts(css(".links .missed")) == ["ship"]
+  expect tab.texts(css(".caption"))
+    == ["Change sh to p. No other word fits, so the chain stops here."]
+  next(tab)
+  expect heading(tab) == "Sentence 2 of 8"
+}
+
+test "two stumbles lead to two chains" {
+  tab = open_shop_pip()
+  for part in ["i in Pip", "Sh in shop"] { tab.click(part) }
+  expect tab.is_visible("Practice sh and i")
+  next(tab, times: 4)
+  expect heading(tab) == "Word chain for i as in insect" and parts(tab) == ["P", "i", "p"]
+}
+
+test "a silent e and its vowel are tapped together" {
+  tab = open_tab("/")
+  for sound in ["j as in jet", "o_e as in bone", "k as in key", "a_e as in cake"] {
+    tab.click(sound)
+  }
+
+  tab.click("Start reading")
+  expect parts(tab) == ["J", "o", "k", "e", "J", "a", "k", "e"]
+  tab.click("silent e in Jake")
+  expect tapped(tab) == ["a", "e"] and tab.is_visible("Practice a_e")
+}
+
+test "a misread sight word is said together, and has no chain" {
+  tab = open_tab("/")
+  tab.click("said")
+  tab.type("Names", "Maya")
+  tab.type("Other sight words", "again")
+  tab.press("enter")
+  tab.click("Start reading")
+  tab.click("sight word said")
+  expect tab.texts(css(".tip")) == ["Say “said” together. It's read whole."]
+  next(tab)
+  expect heading(tab) == "Sentence 2 of 8"
+}
+
+test "a double click moves on only once" {
+  tab = open_shop_pip()
+  tab.double_click("Next")
+  expect heading(tab) == "Sentence 2 of 8"
+}
+
+test "Back returns to the card with its taps, and takes back its sticker" {
+  tab = open_shop_pip()
+  expect tab.is_disabled("Back")
+  tab.click("o in shop")
+  next(tab)
+  expect tab.count(css(".earned")) == 1
+  tab.click("Back")
+  expect heading(tab) == "Sentence 1 of 8"
+    and tapped(tab) == ["o"]
+    and tab.count(css(".earned")) == 0
+}
+
+test "Skip leaves a whole chain, and earns nothing for a sentence" {
+  tab = open_shop_pip()
+  tab.click("Skip")
+  expect heading(tab) == "Sentence 1 of 8"
+  tab.click("Sh in shop")
+  next(tab)
+  tab.click("Skip")
+  expect heading(tab) == "Sentence 2 of 8"
+}
+
+test "unticking a sound midway takes its words away, and Back can't bring them again" {
+  tab = open_shop_pip()
+  tab.click("Sh in shop")
+  next(tab)
+  open_step(tab, "Sounds")
+  for sound in ["sh as in ship", "h as in hat"] { tab.click(sound) }
+  open_step(tab, "Read")
+  expect parts(tab) == ["H", "o", "p", "P", "i", "p"] and tab.is_disabled("Back")
+}
+
+test "a reload keeps the place and the taps" {
+  tab = open_shop_pip()
+  tab.click("Sh in shop")
+  next(tab, times: 2)
+  tab.click("i in ship")
+  tab.reload()
+  expect parts(tab) == ["sh", "i", "p"] and tapped(tab) == ["i"]
+}
+
+test "two tabs share a session, and Back in one can't undo the other's work" {
+  tab = open_shop_pip()
+  other = open_tab("/")
+  open_step(other, "Read")
+  next(tab)
+  other.click("o in shop")
+  tab.click("i in Pip")
+  expect tapped(tab) == ["o", "i"] and tapped(other) == ["o", "i"] and tab.is_disabled("Back")
+}
+
+test "eight sentences end the session, and the next begins with what was shaky" {
+  tab = open_shop_pip()
+  tab.click("i in Pip")
+  tab.click("Skip")
+  next(tab, times: 8)
+  expect heading(tab) == "You read 8 sentences!" and tab.count(css(".earned")) == 8
+  tab.click("Start a new session")
+  expect heading(tab) == "Warm-up: shaky words from before" and parts(tab) == ["P", "i", "p"]
+}
+
+test "coming back on another day starts a new session" {
+  tab = open_shop_pip()
+  next(tab, times: 2)
+  open_step(tab, "Sounds")
+  wait(48h)
+  tab.click("Start reading")
+  expect heading(tab) == "Sentence 1 of 8" and tab.is_disabled("Back")
+}
