@@ -106,3 +106,23 @@ button.big {
     animation: none !important;
   }
 }
+
+@page {
+  margin: 1.4cm;
+}
+
+@media print {
+  html {
+    background: none;
+  }
+
+  .page,
+  [role="tabpanel"] {
+    margin: 0;
+    padding: 0;
+  }
+
+  .masthead {
+    display: none;
+  }
+}

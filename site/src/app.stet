@@ -1,6 +1,7 @@
 import site
 import widgets/tabs
 import ./reading_screen { ReadingScreen }
+import ./sheet_screen { SheetScreen }
 import ./sounds_screen { SoundsScreen }
 import ./steps { Step }
 
@@ -35,6 +36,7 @@ view Page() {
         match steps.current {
           :sounds => <SoundsScreen/>
           :read => <ReadingScreen/>
+          :take_home => <SheetScreen/>
         }
       </tabs.Panel>
     </main>

@@ -61,6 +61,9 @@ view Controls(card: Card) {
   <div class="controls">
     <BackButton/>
     <button class="ghost" on.click={saved.skip()}><Icon name={icons.skip_forward}/>"Skip"</button>
+    <button class="ghost" on.click={steps.go_to(:take_home)}>
+      <Icon name={icons.flag}/>"Stop early"
+    </button>
     <button id="next" class="primary big" on.click={advance()}>
       {next_label(card)}<Icon name={icons.arrow_right}/>
     </button>
@@ -83,9 +86,12 @@ view Finished() {
   <div class="notice finished">
     <h2>"You read {sentences_in_a_session} sentences!"</h2>
     <Stickers/>
+    <button class="primary big" on.click={steps.go_to(:take_home)}>
+      "Make the take-home page"<Icon name={icons.arrow_right}/>
+    </button>
     <div class="row">
       <BackButton/>
-      <button on.click={saved.start_session()}>"Start a new session"</button>
+      <button class="ghost" on.click={saved.start_session()}>"Start a new session"</button>
     </div>
   </div>
 }

@@ -39,7 +39,7 @@ pub fn resume() {
 
 pub fn start_session() {
   today = local_day()
-  @history.clear()
+  @history.record(@reader.drill)
   change_drill((drill, rng) => drill.start_session(today, edit rng))
 }
 

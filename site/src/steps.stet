@@ -5,6 +5,7 @@ import storage
 pub table Step | title: Str {
   sounds       | "Sounds"
   read         | "Read"
+  take_home    | "Take home"
 }
 
 pub Step is Json

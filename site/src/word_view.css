@@ -32,6 +32,11 @@ button.part[aria-pressed="true"] {
   background: var(--stumble);
 }
 
+.part.missed {
+  border-radius: 0.16em;
+  background: var(--stumble);
+}
+
 button.changed {
   color: var(--consonant);
   animation: drop-in 0.35s ease-out;

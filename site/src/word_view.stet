@@ -1,11 +1,14 @@
 // Draws a word as phonics teachers do, with a dot under each letter and a bar under each team.
 import ./sentence { Token }
+import ./sounds { Sound }
 import ./word { Part }
 
-pub view MarkedWord(token: Token) {
+// The sounds in `missed` are highlighted.
+pub view MarkedWord(token: Token, missed: [Sound] = []) {
   <WordFrame token={token}>
     view part(part) {
-      <span class="part" data-shape={part.shape.name}>{part.letters}</span>
+      is_missed = token.word.sounds().get(part.place) is some(sound) and missed.has(sound)
+      <span class="part" class.missed={is_missed} data-shape={part.shape.name}>{part.letters}</span>
     }
   </WordFrame>
 }

@@ -1,0 +1,120 @@
+/* Sizes are in em, and the em follows the paper's width, so the page scales as a whole. */
+.paper {
+  container-type: inline-size;
+  display: flex;
+  flex-direction: column;
+  aspect-ratio: 8.5 / 11;
+  padding: 5%;
+  border-radius: 0.25rem;
+  background: #fff;
+  box-shadow: var(--lift);
+  color: #1c1917;
+  print-color-adjust: exact;
+}
+
+.paper > * {
+  font-size: 2cqw;
+}
+
+header {
+  display: flex;
+  align-items: center;
+  justify-content: space-between;
+  gap: 1em;
+  padding-bottom: 0.7em;
+  border-bottom: 0.2em solid var(--sound-mark);
+}
+
+h2 {
+  font: 700 2em / 1.2 var(--font-reading);
+  overflow-wrap: anywhere;
+}
+
+hgroup p {
+  font-size: 1em;
+}
+
+.earned {
+  flex: none;
+  font-size: 1.8em;
+}
+
+.paper h3 {
+  margin: 1.1em 0 0.4em;
+  font-size: 2.2cqw;
+}
+
+ul,
+li {
+  margin: 0;
+  padding: 0;
+  list-style: none;
+}
+
+.words {
+  display: grid;
+  grid-template-columns: repeat(4, minmax(max-content, 1fr));
+  gap: 0.3em 0.5em;
+}
+
+.words li {
+  display: flex;
+  justify-content: center;
+  padding-block: 0.08em;
+  border: 0.06em dashed transparent;
+  border-radius: 0.35em;
+  font-size: 2em;
+}
+
+.words .shaky {
+  border-color: #78716c;
+}
+
+.sentences li {
+  display: flex;
+  align-items: center;
+  justify-content: space-between;
+  gap: 0.5em;
+  padding-block: 0.14em;
+  font-size: 1.9em;
+}
+
+.line {
+  display: flex;
+  flex-wrap: wrap;
+  column-gap: 0.5em;
+}
+
+.stars {
+  flex: none;
+  color: #78716c;
+}
+
+.drawing {
+  flex: 1;
+  min-height: 5em;
+  border: 0.12em solid #a8a29e;
+  border-radius: 1em;
+}
+
+footer {
+  display: grid;
+  gap: 0.3em;
+  margin-top: 1em;
+}
+
+footer p {
+  font-size: 0.9em;
+  line-height: 1.35;
+}
+
+@media print {
+  /* This is a little less than fits on either Letter or A4. */
+  .paper {
+    width: 18cm;
+    margin-inline: auto;
+    aspect-ratio: 18 / 24.5;
+    padding: 0;
+    box-shadow: none;
+  }
+}

@@ -1,0 +1,68 @@
+// The take-home page itself, which looks the same on the screen as on paper.
+import locale
+import ./drill { Drill }
+import ./sentence { Sentence, Token }
+import ./sheet { Sheet }
+import ./sounds { Sound }
+import ./word_view { MarkedWord }
+
+pub view Paper(name: Str, ended: Drill, chosen: Sheet) {
+  <article class="paper light" aria-label="Take-home page">
+    <header>
+      <hgroup>
+        <h2>
+          if name.is_empty() { "My reading page" } else { "{name}’s reading page" }
+        </h2>
+        if ended.session.day is some(day) { <p>{locale.date(day)}</p> }
+      </hgroup>
+      <p class="earned" aria-label="Stickers">{ended.session.stickers.join("")}</p>
+    </header>
+    <h3>"Read the words"</h3>
+    <ul class="words">
+      for i, word in chosen.words key i {
+        <li class.shaky={ended.progress.is_shaky(word)}>
+          <MarkedWord token={Token { word }} missed={ended.progress.missed_in(word)}/>
+        </li>
+      }
+    </ul>
+    if not chosen.sentences.is_empty() { <Sentences lines={chosen.sentences}/> }
+    <h3>"Draw the silliest thing that you read"</h3>
+    <div class="drawing"></div>
+    <NoteForHome to_watch={missed_on_page(ended, chosen)}/>
+  </article>
+}
+
+fn missed_on_page(ended: Drill, chosen: Sheet) -> List<Sound> {
+  missed = chosen.words.flat_map(word => ended.progress.missed_in(word))
+  Sound.all.filter(sound => missed.has(sound))
+}
+
+view Sentences(lines: [Sentence]) {
+  <h3>"Read the sentences, and color a star each time"</h3>
+  <ul class="sentences">
+    for i, line in lines key i {
+      <li>
+        <span class="line">
+          for j, token in line.tokens key j { <MarkedWord token={token}/> }
+        </span>
+        <span class="stars" aria-hidden="true">"☆☆☆"</span>
+      </li>
+    }
+  </ul>
+}
+
+view NoteForHome(to_watch: [Sound]) {
+  <footer>
+    <p>
+      <strong>"For the grown-up at home. "</strong>
+      "Each dot, bar or loop is one sound. Point to them in turn, and then say the whole word. "
+      "A word with a heart is read whole. A word in a dashed box is still shaky, so give it time."
+    </p>
+    if not to_watch.is_empty() {
+      <p class="to-watch">
+        <strong>"Sounds to watch: "</strong>
+        {to_watch.map(sound => sound.description()).join(", ")}
+      </p>
+    }
+  </footer>
+}

@@ -1,0 +1,105 @@
+import test_tabs { BrowserTab, css, open_tab }
+import ./helpers { heading, next, open_shop_pip, open_step }
+
+with test_tabs
+
+// A word is given with a space between its parts.
+fn words_on_page(tab: BrowserTab) -> List<Text> { tab.texts(css(".words li")).sorted() }
+
+fn figures(tab: BrowserTab) -> List<Text> { tab.texts(css(".figures dd")) }
+
+fn read_a_full_session() -> BrowserTab {
+  tab = open_tab("/")
+  for label in ["Tick all up to here: More vowel teams", "the", "a", "Start reading"] {
+    tab.click(label)
+  }
+
+  for _ in 0..6 {
+    tab.click(css(".word:last-child .part:first-of-type"))
+    tab.click("Skip")
+  }
+
+  next(tab, times: 8)
+  tab.click("Make the take-home page")
+  tab
+}
+
+test "there's no page until a word has been read without a stumble" {
+  tab = open_shop_pip()
+  tab.click("Sh in shop")
+  tab.click("Stop early")
+  expect heading(tab) == "Nothing to take home yet"
+  tab.click("Go and read")
+  expect heading(tab) == "Sentence 1 of 8"
+}
+
+test "the page has the secure words, and the shaky one with its missed sound marked" {
+  tab = open_shop_pip()
+  tab.click("Sh in shop")
+  next(tab, times: 4)  // That's the sentence, and then "shop", "ship" and "pip".
+  tab.click("Stop early")
+  expect figures(tab) == ["1", "5", "1"]
+  expect words_on_page(tab) == ["P i p", "p i p", "sh i p", "sh o p"]
+  expect tab.texts(css(".shaky")) == ["sh o p"] and tab.texts(css(".part.missed")) == ["sh"]
+  expect tab.texts(css(".mix")) == ["The page has 3 secure words and 1 shaky one."]
+  expect tab.texts(css(".to-watch")) == ["Sounds to watch: sh as in ship"]
+  expect tab.texts(css(".earned")) == ["⭐"]
+
+  // The only sentence that she can read has the shaky word in it.
+  expect tab.count(css(".sentences li")) == 0
+}
+
+test "the sentences are made of secure words" {
+  tab = open_shop_pip()
+  next(tab)
+  tab.click("Stop early")
+  expect tab.texts(css(".sentences .line")) == ["Sh o p , P i p !"]
+  expect figures(tab) == ["1", "2", "0"] and tab.count(css(".to-watch")) == 0
+}
+
+test "a tap on the last card counts, once, though Next was never pressed" {
+  tab = open_shop_pip()
+  next(tab)
+  tab.click("i in Pip")
+  for _ in 0..2 {
+    open_step(tab, "Take home")
+    expect figures(tab) == ["1", "3", "1"] and words_on_page(tab) == ["sh o p"]
+    open_step(tab, "Read")
+  }
+}
+
+test "a full session fills the page, which stays the same until it's shuffled" {
+  tab = read_a_full_session()
+  expect tab.texts(css(".mix")) == ["The page has 16 secure words and 4 shaky ones."]
+  expect tab.count(css(".words li")) == 20 and tab.count(css(".shaky")) == 4
+  expect tab.count(css(".sentences li")) == 4
+  first = tab.texts(css(".words li"))
+  tab.reload()
+  expect tab.texts(css(".words li")) == first
+  tab.click("Shuffle the page")
+  expect tab.texts(css(".words li")) != first
+  tab.click("Start a new session")
+  expect heading(tab) == "Warm-up: shaky words from before"
+}
+
+test "only the page is printed, and it fits one sheet of Letter" {
+  set_time_limit(120s)
+  tab = read_a_full_session()
+  expect tab.is_visible("Print") and tab.is_visible(css("h1"))
+  tab.set_printing(true)
+  expect not tab.is_visible("Print") and not tab.is_visible(css("h1"))
+  paper = tab.bounding_box(css(".paper"))
+
+  // Inside the margins, Letter is 950 pixels high, and A4 is 687 wide.
+  expect tab.bounding_box(css(".page")).height <= 950.0 and paper.width <= 687.0
+}
+
+test "a session that was ended by mistake comes back with Back" {
+  tab = open_shop_pip()
+  next(tab, times: 3)
+  tab.click("Stop early")
+  tab.click("Start a new session")
+  expect heading(tab) == "Sentence 1 of 8"
+  tab.click("Back")
+  expect heading(tab) == "Sentence 4 of 8"
+}
