@@ -34,16 +34,17 @@ html {
 }
 
 .masthead {
-  display: flex;
-  flex-wrap: wrap;
+  display: grid;
+  grid-template-columns: 1fr auto 1fr;
   align-items: center;
-  justify-content: space-between;
-  gap: 0.75rem 1.5rem;
+  justify-items: end;
+  gap: 0.75rem 1rem;
   padding-block: 1.25rem 1.75rem;
 }
 
 h1 {
-  font-size: clamp(1rem, 4.4vw, 1.35rem);
+  justify-self: start;
+  font-size: clamp(0.95rem, 3.9vw, 1.35rem);
 }
 
 h1 .team {
@@ -99,6 +100,24 @@ button.big {
   background: var(--paper);
   box-shadow: var(--lift);
   text-align: center;
+}
+
+@media (max-width: 60rem) {
+  .masthead {
+    grid-template-columns: 1fr auto;
+    padding-block: 0.75rem 1rem;
+  }
+
+  [role="tablist"] {
+    grid-area: 2 / 1 / auto / -1;
+    width: 100%;
+  }
+
+  [role="tab"] {
+    flex: auto;
+    justify-content: center;
+    padding-inline: 0.5rem;
+  }
 }
 
 @media (prefers-reduced-motion: reduce) {

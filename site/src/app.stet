@@ -1,5 +1,7 @@
 import site
+import widgets/dialog
 import widgets/tabs
+import ./reader_menu { ReaderMenu }
 import ./reading_screen { ReadingScreen }
 import ./sheet_screen { SheetScreen }
 import ./sounds_screen { SoundsScreen }
@@ -30,6 +32,7 @@ view Page() {
           <span class="step-number" aria-hidden="true">{Int(step) + 1}</span> {step.title}
         }
       </tabs.Tabs>
+      <ReaderMenu/>
     </header>
     <main>
       <tabs.Panel id="steps">
@@ -40,5 +43,6 @@ view Page() {
         }
       </tabs.Panel>
     </main>
+    <dialog.ConfirmDialog/>
   </div>
 }

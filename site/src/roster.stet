@@ -8,3 +8,41 @@ pub data Reader { key id: Int, name: Text = "", drill: Drill = Drill() }
 pub data Roster { current: Reader = Reader { id: 1 }, others: List<Reader> = [] }
 
 pub Roster is Json
+
+pub fn Reader.label(self) -> Text {
+  if @name.is_empty() { "Reader {@id}" } else { @name }
+}
+
+// They're in the order in which they were added.
+pub fn Roster.everyone(self) -> List<Reader> {
+  (@others + [@current]).sorted_by(reader => reader.id)
+}
+
+pub fn Roster.add(edit self, name: Str) {
+  last_id = @everyone().map(reader => reader.id).max() else 0
+  @others.push(replace(edit @current, Reader { id: last_id + 1, name }))
+}
+
+pub fn Roster.choose(edit self, id: Int) {
+  place = @others.find_where(reader => reader.id == id) else return
+  chosen = @others.remove(place)
+  @others.push(replace(edit @current, chosen))
+}
+
+// This and `remove` go by id, since another tab may choose another reader while a dialog is open.
+pub fn Roster.rename(edit self, id: Int, name: Str) {
+  if @current.id == id { @current.name = name }
+  if edit @others.first_where(reader => reader.id == id) is some(reader) { reader.name = name }
+}
+
+pub fn Roster.remove(edit self, id: Int) {
+  // No other child's record is lost.
+  claim every reader in old (@others + [@current]) {
+    reader.id == id
+      or identical(reader, @current)
+      or any other in @others { identical(other, reader) }
+  }
+
+  @others.retain(reader => reader.id != id)
+  if @current.id == id { @current = @others.pop() else Reader { id: 1 } }
+}

@@ -16,9 +16,16 @@ var history = undo.History<Drill>.new(max_steps: 50)
 live slot = storage.slot("readers", Roster {}, on.outside_change: @history.clear())
 
 pub live reader = @slot.value.current
+pub live readers = @slot.value.everyone()
 pub live taught = @reader.drill.known
 pub live readable = Vocabulary(@taught)
 pub live can_go_back = @history.can_undo()
+
+pub fn change_roster(change: pure fn(edit Roster)) {
+  // Going back would otherwise give one child's drill to another.
+  @history.clear()
+  @slot.change(roster => change(edit roster))
+}
 
 pub fn change_known(change: pure fn(edit Known)) {
   // Going back would otherwise undo the ticks too.
