@@ -154,14 +154,15 @@ fn Drill.deal(edit self, edit rng: Rng) {
     Vocabulary(@known),
     @session.sentences_seen,
     edit rng,
-    word => weight(word, @progress, wanted),
+    word => weight(word, @progress, @known.names, wanted),
   )
   if composed is some(next) { @cards.push(Card { exercise: :sentence(next) }) }
 }
 
-// Sentences lean toward shaky words, then toward the `wanted` sounds, and away from repeats.
-fn weight(word: Word, progress: Progress, wanted: [Sound]) -> F64 {
-  if progress.is_shaky(word) { return 20.0 }
+// Sentences lean toward shaky words and the names that she knows, then toward the `wanted` sounds,
+// and away from repeats.
+fn weight(word: Word, progress: Progress, names: [Text], wanted: [Sound]) -> F64 {
+  if progress.is_shaky(word) or names.has(word.text()) { return 20.0 }
   freshness = if progress.is_from_this_session(word) { 0.3 } else { 1.0 }
   if word.sounds().any(sound => wanted.has(sound)) { freshness * 5.0 } else { freshness }
 }

@@ -108,6 +108,17 @@ test "sentences lean toward a sound that was missed" {
   expect counts[1] * 2 > counts[0] * 3
 }
 
+test "her own name comes far more often than one of the bank's fifty" {
+  var rng = random.new(1), drill = Drill(), with_maya = 0
+  drill.set_known(Known { sounds: Sound.all[..40].list(), names: ["Maya"] }, edit rng)
+  for _ in 0..100 {
+    drill.skip(edit rng)
+    if showing(drill).has("Maya") { with_maya += 1 }
+  }
+
+  expect with_maya >= 8
+}
+
 type Step = tap(u8, u8) | advance | skip | teach(Group) | forget(Sound) | new_session
 
 test "whatever the adult does, only taught sounds show, and the drill reads back from JSON" (

@@ -96,6 +96,16 @@
   filter: grayscale(1) opacity(0.6);
 }
 
+.shaky {
+  position: absolute;
+  inset: -0.6rem auto auto -0.2rem;
+  padding-inline: 0.45rem;
+  border-radius: 1rem;
+  background: var(--stumble);
+  color: var(--foreground);
+  font-size: 0.7rem;
+}
+
 .preview {
   position: sticky;
   top: 1.5rem;
@@ -130,6 +140,24 @@
 .sight-count,
 .another {
   justify-self: center;
+}
+
+.how {
+  display: grid;
+  gap: 0.6rem;
+  margin: 0;
+  padding-left: 1.4rem;
+  text-align: left;
+}
+
+.demo {
+  display: block;
+  margin-top: 0.4rem;
+  font: 2.25rem var(--font-reading);
+}
+
+.demo.chain {
+  font-size: 1.3rem;
 }
 
 .hint {
@@ -168,6 +196,7 @@
     margin-top: -0.25rem;
   }
 
+  .how,
   .another {
     display: none;
   }

@@ -2,12 +2,15 @@
 import icons { Icon }
 import random
 import ./saved
-import ./sentence { Sentence }
+import ./sentence { Sentence, Token }
 import ./sight_words_view { SightWords }
 import ./sounds { Group, Sound }
 import ./steps
 import ./vocabulary { Vocabulary }
+import ./word { Spelling }
 import ./word_view { MarkedWord }
+
+live shaky_sounds = saved.reader.drill.so_far().progress.shaky_sounds()
 
 pub view SoundsScreen() {
   <div class="setup">
@@ -68,6 +71,7 @@ view Tile(sound: Sound) {
     />
     <span class="letters">{sound.label()}</span>
     <span class="example"><span class="picture">{sound.picture}</span>{sound.example}</span>
+    if @shaky_sounds.has(sound) { <span class="shaky">"shaky"</span> }
   </label>
 }
 
@@ -97,12 +101,28 @@ view Preview() {
         "Start reading"<Icon name={icons.arrow_right}/>
       </button>
     } else {
-      <p class="hint">
-        "There isn't enough for a sentence yet. Ticking s, a, t and p makes the first one."
-      </p>
+      <HowItWorks/>
+      <p class="hint">"Ticking s, a, t and p is enough for a first sentence."</p>
     }
   </aside>
 }
+
+view HowItWorks() {
+  <ol class="how">
+    <li>"Tick the sounds, and the page makes silly sentences from them."</li>
+    <li>
+      "The child reads aloud, and you tap any part that's misread."
+      <span class="demo"><MarkedWord token={example_word} missed={[Sound.sh]}/></span>
+    </li>
+    <li>
+      "A chain of words follows, changing one sound at a time."
+      <span class="demo chain">"ship → shop → shot"</span>
+    </li>
+    <li>"Print a page to take home."</li>
+  </ol>
+}
+
+const example_word = Token { word: :sounded(Spelling.parse("sh.i.p") else panic("not a word")) }
 
 fn sample_sentence(vocabulary: Vocabulary, seed: Int) -> Sentence? {
   var rng = random.new(seed)

@@ -1,4 +1,5 @@
-import test_tabs { css, open_tab }
+import test_tabs { css, open_tab, wait }
+import ./helpers { next, open_shop_pip, open_step }
 
 with test_tabs
 
@@ -26,4 +27,16 @@ test "the ticks outlast a reload, and reach a second tab" {
   tab.reload()
   expect tab.is_checked("oo as in book") and not tab.is_checked("oo as in moon")
   expect other.is_checked("oo as in book")
+}
+
+test "a sound that was tapped is flagged, until its word is read right in a later session" {
+  tab = open_shop_pip()
+  tab.click("o in shop")
+  open_step(tab, "Sounds")
+  expect tab.texts(css(".tile:has(.shaky) .letters")) == ["o"]
+  wait(24h)
+  tab.click("Start reading")
+  next(tab)
+  open_step(tab, "Sounds")
+  expect tab.count(css(".shaky")) == 0
 }
