@@ -44,7 +44,8 @@ html {
 
 h1 {
   justify-self: start;
-  font-size: clamp(0.95rem, 3.9vw, 1.35rem);
+  font-size: clamp(0.95rem, 0.7rem + 0.85vw, 1.35rem);
+  line-height: 1.5;
 }
 
 h1 .team {

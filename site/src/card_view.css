@@ -19,10 +19,11 @@ h2 {
 .line {
   display: flex;
   flex: 1;
+  max-width: 100%;
   flex-wrap: wrap;
   place-content: center;
   gap: 0.15em 0.7em;
-  font-size: clamp(2.6rem, 7vw, 5.25rem);
+  font-size: clamp(3rem, 7vw, 5.25rem);
   user-select: none;
 }
 
@@ -31,7 +32,7 @@ h2 {
 }
 
 .line.single {
-  font-size: clamp(3rem, 13vw, 7.5rem);
+  font-size: clamp(3rem, 16vw, 7.5rem);
 }
 
 .links {
@@ -42,15 +43,15 @@ h2 {
   margin: 0;
   padding: 0;
   list-style: none;
-  font: clamp(1rem, 2.5vw, 1.35rem) / 1.3 var(--font-reading);
+  font: clamp(0.9rem, 2.5vw, 1.35rem) / 1.3 var(--font-reading);
 }
 
 /* Each link overlaps the next a little, as those of a paper chain do. */
 .links li {
-  min-width: 4.2em;
+  min-width: min(4.2em, 15vw);
   min-height: 2.1em;
   margin: 0 -0.25em;
-  padding: 0.3em 1em;
+  padding: 0.3em min(1em, 2.5vw);
   border: 3px solid var(--sound-mark);
   border-radius: 2em;
 }

@@ -53,7 +53,7 @@ li {
 
 .words {
   display: grid;
-  grid-template-columns: repeat(4, minmax(max-content, 1fr));
+  grid-template-columns: repeat(4, auto);
   gap: 0.3em 0.5em;
 }
 

@@ -8,7 +8,7 @@ import ./word { Word }
 
 const max_words = 7
 const attempts_at_each_pattern = 6
-const plain_sticker = "⭐"
+const plain_stickers = ["⭐", "🌈", "🎈", "🎉", "🏅", "🍀"]
 
 // A word as it stands in a line, with the punctuation on each side of it.
 pub data Token { word: Word, before: Text = "", after: Text = "", is_capital: Bool = false }
@@ -77,7 +77,7 @@ fn fill(
   claim if result is some(sentence) { is_drawn_from(sentence, vocabulary) }
   claim if result is some(sentence) { sentence.tokens.size == slots.size }
 
-  var tokens = List<Token>(), sticker: Text = plain_sticker
+  var tokens = List<Token>(), sticker: Text = plain_stickers[rng.below(plain_stickers.size)]
   for place, slot in reverse slots {
     choices = vocabulary.entries.filter(entry => suits(entry, slot.want, tokens))
     entry = choices[try rng.weighted(choices.map(choice => weight(choice.word)))]

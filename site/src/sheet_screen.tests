@@ -43,7 +43,7 @@ test "the page has the secure words, and the shaky one with its missed sound mar
   expect tab.texts(css(".shaky")) == ["sh o p"] and tab.texts(css(".part.missed")) == ["sh"]
   expect tab.texts(css(".mix")) == ["The page has 3 secure words and 1 shaky one."]
   expect tab.texts(css(".to-watch")) == ["Sounds to watch: sh as in ship"]
-  expect tab.texts(css(".earned")) == ["⭐"]
+  expect tab.texts(css(".earned")) == ["🛒"]
 
   // The only sentence that she can read has the shaky word in it.
   expect tab.count(css(".sentences li")) == 0

@@ -1,7 +1,7 @@
 .setup {
   display: grid;
-  grid-template-columns: minmax(0, 1fr) 22rem;
-  gap: 2.5rem;
+  grid-template-columns: minmax(0, 1fr) clamp(18rem, 28vw, 22rem);
+  gap: 2rem;
   align-items: start;
 }
 
@@ -24,7 +24,7 @@
 
 .tiles {
   display: grid;
-  grid-template-columns: repeat(auto-fill, minmax(5.6rem, 1fr));
+  grid-template-columns: repeat(7, minmax(0, 1fr));
   gap: 0.55rem;
 }
 
@@ -90,10 +90,6 @@
   gap: 0.25em;
   font-size: 0.78rem;
   font-weight: 400;
-}
-
-.tile:not(:has(:checked)) .picture {
-  filter: grayscale(1) opacity(0.6);
 }
 
 .shaky {
@@ -164,7 +160,7 @@
   color: var(--muted-foreground);
 }
 
-@media (max-width: 56rem) {
+@media (max-width: 62rem) {
   .setup {
     grid-template-columns: minmax(0, 1fr);
     gap: 1.5rem;
@@ -178,8 +174,13 @@
   .preview {
     inset: auto auto 0.5rem;
     z-index: 2;
-    gap: 0.4rem;
-    padding: 0.75rem 1rem;
+    display: flex;
+    flex-wrap: wrap;
+    align-items: baseline;
+    justify-content: center;
+    gap: 0.25rem 0.5rem;
+    padding: 0.6rem 0.75rem;
+    font-size: 0.875rem;
   }
 
   .count strong {
@@ -193,7 +194,14 @@
   }
 
   .sight-count {
-    margin-top: -0.25rem;
+    margin-top: 0;
+    font-size: inherit;
+  }
+
+  .sample,
+  .hint,
+  .preview .primary {
+    width: 100%;
   }
 
   .how,

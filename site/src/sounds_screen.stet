@@ -17,7 +17,7 @@ pub view SoundsScreen() {
     <div class="choices">
       <hgroup>
         <h2>"Which sounds have been taught?"</h2>
-        <p>"Every word on the next screens is built from the ones that you tick."</p>
+        <p>"The child is only asked to sound out words that are built from the ones you tick."</p>
       </hgroup>
       for group in Group.all { <GroupOfSounds group={group}/> }
       <SightWords/>
@@ -70,7 +70,7 @@ view Tile(sound: Sound) {
       on.change={set_taught([sound], checked)}
     />
     <span class="letters">{sound.label()}</span>
-    <span class="example"><span class="picture">{sound.picture}</span>{sound.example}</span>
+    <span class="example"><span>{sound.picture}</span>{sound.example}</span>
     if @shaky_sounds.has(sound) { <span class="shaky">"shaky"</span> }
   </label>
 }

@@ -3,12 +3,13 @@
   align-items: start;
   font-family: var(--font-reading);
   line-height: 1.25;
-  white-space: nowrap;
+  max-width: 100%;
 }
 
 .part {
   --stroke: max(2px, 0.055em);
   position: relative;
+  flex: none;
   padding: 0 0.035em 0.34em;
 }
 
@@ -58,6 +59,13 @@ button.changed {
   margin-inline: auto;
   border-radius: 1em;
   background: var(--sound-mark);
+}
+
+/* An adult may type a sight word of any length. */
+.part[data-shape="whole_word"] {
+  flex-shrink: 1;
+  white-space: normal;
+  overflow-wrap: anywhere;
 }
 
 .part[data-shape="team"]::after {

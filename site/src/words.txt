@@ -73,17 +73,18 @@ p.o.p b.a.m y.u.m z.a.p s.p.l.a.t p.l.o.p y.u.ck qu.a.ck b.u.zz h.i.ss s.p.l.a.s
 d.i.ng h.o.nk b.ee.p m.oo b.oo b.oo.m z.oo.m w.oo_book.f w.ow oi.nk
 
 [act]
-t.a.p s.i.t n.a.p s.p.i.n s.n.a.p s.t.a.n.d s.t.a.m.p d.i.g n.o.d s.t.o.p s.k.i.p s.t.o.m.p c.a.m.p
-r.u.n h.o.p h.u.m g.r.i.n r.e.s.t d.r.u.m c.l.a.p f.l.i.p f.l.o.p s.l.i.p t.r.i.p j.o.g j.u.m.p
-s.w.i.m y.a.p y.e.ll k.i.ck qu.a.ck p.u.ff s.n.i.ff b.u.zz sh.o.p ch.a.t d.a.sh s.p.l.a.sh s.i.ng
-w.i.nk th.i.nk b.l.i.nk s.t.r.e.tch s.k.a_e.t w.a_e.v h.i_e.d s.m.i_e.l d.i_e.v j.o_e.k w.ai.t
-p.ai.n.t p.l.ay s.l.ee.p s.w.ee.p r.ea.d d.r.ea.m l.ea.p s.igh f.l.oa.t c.r.oa.k g.l.ow_snow b.ar.k
-m.ar.ch s.n.or.t wh.i.s.p.er t.w.ir.l ch.ir.p b.ur.p s.ur.f m.oo h.oo.t c.oo_book.k h.ow.l
-g.r.ow.l sh.ou.t p.oi.n.t y.aw.n c.r.aw.l
+t.a.p s.i.t=💺 n.a.p=😴 s.p.i.n=🌀 s.n.a.p s.t.a.n.d s.t.a.m.p d.i.g=⛏️ n.o.d s.t.o.p=🛑 s.k.i.p
+s.t.o.m.p c.a.m.p=⛺ r.u.n=🏃 h.o.p=🐇 h.u.m=🎵 g.r.i.n=😁 r.e.s.t=😴 d.r.u.m=🥁 c.l.a.p=👏 f.l.i.p
+f.l.o.p s.l.i.p t.r.i.p j.o.g=🏃 j.u.m.p=🦘 s.w.i.m=🏊 y.a.p y.e.ll=📣 k.i.ck=⚽ qu.a.ck=🦆 p.u.ff
+s.n.i.ff b.u.zz=🐝 sh.o.p=🛒 ch.a.t=💬 d.a.sh=💨 s.p.l.a.sh=💦 s.i.ng=🎤 w.i.nk=😉 th.i.nk=💭 b.l.i.nk
+s.t.r.e.tch s.k.a_e.t=⛸️ w.a_e.v=👋 h.i_e.d=🙈 s.m.i_e.l=😊 d.i_e.v=🤿 j.o_e.k=😂 w.ai.t p.ai.n.t=🎨
+p.l.ay s.l.ee.p=😴 s.w.ee.p=🧹 r.ea.d=📖 d.r.ea.m=💭 l.ea.p s.igh f.l.oa.t c.r.oa.k g.l.ow_snow
+b.ar.k m.ar.ch s.n.or.t wh.i.s.p.er t.w.ir.l ch.ir.p b.ur.p s.ur.f=🏄 m.oo h.oo.t c.oo_book.k=🍳
+h.ow.l g.r.ow.l sh.ou.t p.oi.n.t y.aw.n=🥱 c.r.aw.l
 
 [acted]
-s.a.t s.p.a.t d.u.g s.p.u.n r.a.n h.i.d s.l.i.d s.l.e.p.t s.w.a.m f.e.ll s.a.ng d.o_e.v
-s.t.oo_book.d
+s.a.t=💺 s.p.a.t d.u.g=⛏️ s.p.u.n=🌀 r.a.n=🏃 h.i.d=🙈 s.l.i.d s.l.e.p.t=😴 s.w.a.m=🏊 f.e.ll s.a.ng=🎤
+d.o_e.v=🤿 s.t.oo_book.d
 
 [handle]
 t.a.p p.a.t t.i.p s.p.i.n d.i.p s.p.o.t g.e.t d.r.o.p d.r.a.g m.e.n.d g.r.a.b h.u.g l.i.f.t f.l.i.p
@@ -99,7 +100,7 @@ p.a.t t.a.g s.p.o.t p.e.t h.u.g h.e.l.p k.i.ss t.r.i.ck b.r.u.sh th.a.nk ch.a_e.
 m.ee.t t.ea.ch d.r.aw
 
 [met]
-m.e.t f.e.d h.a.d l.o.s.t w.o_e.k f.ou.n.d s.aw
+m.e.t f.e.d l.o.s.t w.o_e.k f.ou.n.d s.aw
 
 [eat]
 g.e.t g.u.l.p g.r.a.b m.i.x s.n.i.ff m.u.n.ch ch.o.m.p ea.t s.t.ir s.l.ur.p c.oo_book.k

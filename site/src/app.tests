@@ -1,0 +1,87 @@
+// These tests use the whole page, as a volunteer would over a session.
+import test_tabs { BrowserTab, css, open_tab }
+import ./helpers { heading, next, open_shop_pip, open_step, parts }
+
+with test_tabs
+
+// These are written out by hand, so that they don't share a mistake with the page's own tables.
+const taught_letters = ["s", "a", "t", "p", "i", "n", "m", "d", "g", "o", "c", "k", "sh", "ch"]
+
+fn expect_only_taught_parts(tab: BrowserTab) {
+  expect tab.texts(css("[data-shape=whole_word]")).all(text => text.lower_ascii() == "the")
+  sounded = tab.texts(css(".part:not([data-shape=whole_word])"))
+  expect not sounded.is_empty() and sounded.all(text => taught_letters.has(text.lower_ascii()))
+}
+
+// The fewest swaps, additions and removals that turn one list into the other.
+fn distance(a: [Text], b: [Text]) -> Int {
+  if a.is_empty() or b.is_empty() { return a.size + b.size }
+  swap = distance(a[1..], b[1..]) + (if a[0].equals_no_case_ascii(b[0]) { 0 } else { 1 })
+  min(swap, 1 + min(distance(a[1..], b), distance(a, b[1..])))
+}
+
+test "through a session full of stumbles, every part is taught and every link is one change" {
+  tab = open_tab("/")
+  for label in ["Tick all up to here: Next sounds", "sh as in ship", "ch as in chick", "the"] {
+    tab.click(label)
+  }
+
+  tab.click("Start reading")
+  var previous = List<Text>(), links = 0
+  while not tab.is_visible("Make the take-home page") {
+    expect_only_taught_parts(tab)
+    if heading(tab).starts_with("Sentence") {
+      tab.click(css(".word:last-child button:last-of-type"))
+      previous = []
+    } else {
+      if not previous.is_empty() {
+        expect distance(previous, parts(tab)) == 1
+        links += 1
+      }
+
+      previous = parts(tab)
+    }
+
+    next(tab)
+  }
+
+  expect links >= 24
+  tab.click("Make the take-home page")
+  expect_only_taught_parts(tab)
+}
+
+test "every screen fits a phone, even with a very long name" {
+  set_time_limit(120s)
+  tab = open_tab("/")
+  tab.resize(360, 740)
+  for label in ["sh as in ship", "o as in octopus", "p as in pig"] { tab.click(label) }
+  tab.type("Names", "Wolfeschlegelsteinhausenbergerdorff")
+  tab.press("enter")
+  expect not tab.overflows_horizontally(css("html"))
+  tab.click("Start reading")
+  expect not tab.overflows_horizontally(css("html"))
+  next(tab)
+  open_step(tab, "Take home")
+  expect tab.count(css(".words li")) == 2 and not tab.overflows_horizontally(css("html"))
+}
+
+test "a saved sentence that needs an untaught sound is never shown" {
+  tab = open_shop_pip()
+  expect tab.count(css(".stage")) == 1
+  saved_text = tab.stored(:local, "readers") else panic("nothing was saved")
+  tab.store(:local, "readers", saved_text.replace(`"o","sh"]`, `"o"]`))
+  tab.reload()
+  expect tab.count(css(".stage")) == 0
+}
+
+test "the reading goes on when the browser can't save" {
+  tab = open_shop_pip()
+  tab.set_storage_full(true)
+  next(tab, times: 2)
+  expect heading(tab) == "Sentence 3 of 8"
+}
+
+test "clicking at random breaks nothing" {
+  set_time_limit(120s)
+  open_shop_pip().run_random_steps(150)
+}
