@@ -92,6 +92,10 @@ button.big {
   font-size: 1.1rem;
 }
 
+main > .alert {
+  margin-bottom: 1.5rem;
+}
+
 .notice {
   display: grid;
   justify-items: center;

@@ -3,6 +3,7 @@ import widgets/dialog
 import widgets/tabs
 import ./reader_menu { ReaderMenu }
 import ./reading_screen { ReadingScreen }
+import ./saved
 import ./sheet_screen { SheetScreen }
 import ./sounds_screen { SoundsScreen }
 import ./steps { Step }
@@ -35,6 +36,11 @@ view Page() {
       <ReaderMenu/>
     </header>
     <main>
+      if saved.is_unreadable {
+        <p class="alert warning" role="alert">
+          "What this browser had saved couldn't be read, so the page has started afresh."
+        </p>
+      }
       <tabs.Panel id="steps">
         match steps.current {
           :sounds => <SoundsScreen/>

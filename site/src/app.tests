@@ -74,6 +74,16 @@ test "a saved sentence that needs an untaught sound is never shown" {
   expect tab.count(css(".stage")) == 0
 }
 
+test "the page says so if what was saved can't be read" {
+  tab = open_tab("/")
+  expect tab.count(css(".alert")) == 0
+  tab.store(:local, "readers", "\{oops")
+  tab.reload()
+  expect tab.has_text(css(".alert"), "couldn't be read")
+  tab.click("s as in sun")
+  expect tab.is_checked("s as in sun") and tab.count(css(".alert")) == 0
+}
+
 test "the reading goes on when the browser can't save" {
   tab = open_shop_pip()
   tab.set_storage_full(true)

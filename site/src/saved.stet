@@ -19,6 +19,7 @@ pub live reader = @slot.value.current
 pub live readers = @slot.value.everyone()
 pub live taught = @reader.drill.known
 pub live readable = Vocabulary(@taught)
+pub live is_unreadable = @slot.is_unreadable
 pub live can_go_back = @history.can_undo()
 
 pub fn change_roster(change: pure fn(edit Roster)) {
