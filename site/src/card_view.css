@@ -3,7 +3,7 @@
   flex-direction: column;
   align-items: center;
   gap: 0.75rem;
-  min-height: min(28rem, 100dvh - 17rem);
+  min-height: min(28rem, 100dvh - 19.5rem);
   padding: 1.25rem clamp(0.5rem, 3vw, 2.5rem);
   border-radius: 1.5rem;
   background: var(--paper);

@@ -17,7 +17,7 @@ s.n.ai.l=🐌 b.ee=🐝 sh.ee.p=🐑 ee.l s.ea.l g.oa.t=🐐 t.oa.d=🐸 c.r.ow_
 b.ir.d=🐦 h.a.m.s.t.er=🐹 l.o.b.s.t.er=🦞 r.oo.s.t.er=🐓 c.ow=🐮 ow.l=🦉 h.ou.n.d=🐕 h.aw.k=🦅
 
 [person]
-k.i.d=🧒 e.l.f=🧝 g.o.b.l.i.n=👺 d.e.n.t.i.s.t=🦷 v.e.t k.i.ng=🤴 w.i.tch=🧙 qu.ee.n=👸
+k.i.d=🧒 e.l.f=🧝 g.o.b.l.i.n=🍄 d.e.n.t.i.s.t=🦷 v.e.t k.i.ng=🤴 w.i.tch=🧙 qu.ee.n=👸
 c.oa.ch f.ar.m.er=🚜 m.o.n.s.t.er=👾 c.oo_book.k=🍳 c.l.ow.n=🤡
 
 [thing]
@@ -84,7 +84,7 @@ h.ow.l g.r.ow.l sh.ou.t p.oi.n.t y.aw.n=🥱 c.r.aw.l
 
 [acted]
 s.a.t=💺 s.p.a.t d.u.g=⛏️ s.p.u.n=🌀 r.a.n=🏃 h.i.d=🙈 s.l.i.d s.l.e.p.t=😴 s.w.a.m=🏊 f.e.ll s.a.ng=🎤
-d.o_e.v=🤿 s.t.oo_book.d
+s.t.oo_book.d
 
 [handle]
 t.a.p p.a.t t.i.p s.p.i.n d.i.p s.p.o.t g.e.t d.r.o.p d.r.a.g m.e.n.d g.r.a.b h.u.g l.i.f.t f.l.i.p
