@@ -1,4 +1,4 @@
-import test_tabs { BrowserTab, css, open_tab }
+import test_tabs { BrowserTab, css, open_tab, wait }
 import ./helpers { heading, next, open_shop_pip, open_step }
 
 with test_tabs
@@ -79,7 +79,7 @@ test "a full session fills the page, which stays the same until it's shuffled" {
   tab.click("Shuffle the page")
   expect tab.texts(css(".words li")) != first
   tab.click("Start a new session")
-  expect heading(tab) == "Warm-up: shaky words from before"
+  expect heading(tab) == "Warm-up: shaky words from before" and tab.count(css(".word")) == 5
 }
 
 test "only the page is printed, and it fits one sheet of Letter" {
@@ -102,4 +102,24 @@ test "a session that was ended by mistake comes back with Back" {
   expect heading(tab) == "Sentence 1 of 8"
   tab.click("Back")
   expect heading(tab) == "Sentence 4 of 8"
+}
+
+test "the sounds to watch are those of the shaky words that made it onto the page" {
+  tab = open_shop_pip()
+  next(tab)
+  tab.click("Sh in shop")
+  next(tab, times: 4)
+  tab.click("i in Pip")
+  tab.click("Stop early")
+
+  // Only "ship" and "pip" are still secure, which is too few to carry a shaky word.
+  expect words_on_page(tab) == ["p i p", "sh i p"] and tab.count(css(".to-watch")) == 0
+}
+
+test "the page has the session's date, even when it's printed on a later day" {
+  tab = open_shop_pip()  // A test's clock starts on the first of March.
+  next(tab)
+  wait(72h)
+  tab.click("Stop early")
+  expect tab.texts(css(".paper hgroup p")) == ["Mar 1, 2027"]
 }

@@ -40,3 +40,11 @@ test "a sound that was tapped is flagged, until its word is read right in a late
   open_step(tab, "Sounds")
   expect tab.count(css(".shaky")) == 0
 }
+
+test "the preview can show another sentence" {
+  tab = open_tab("/")
+  tab.click("Tick all up to here: Letter teams")
+  first = tab.texts(css(".sample"))
+  tab.click("Show another")
+  expect tab.texts(css(".sample")) != first
+}
