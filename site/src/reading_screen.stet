@@ -15,7 +15,11 @@ pub view ReadingScreen() {
   task resume {
     restart on saved.reader.id
 
-    saved.resume()
+    // A tablet may be put away on this screen, and picked up again next week.
+    loop {
+      saved.resume()
+      await Window.wait_for(["visibilitychange"])
+    }
   }
 
   <div class="reading">

@@ -148,3 +148,14 @@ test "coming back on another day starts a new session" {
   tab.click("Start reading")
   expect heading(tab) == "Sentence 1 of 8" and tab.is_disabled("Back")
 }
+
+test "a page that was left open starts a new session only if the day has changed" {
+  tab = open_shop_pip()
+  next(tab, times: 2)
+  for (away, expected) in [(10m, "Sentence 3 of 8"), (48h, "Sentence 1 of 8")] {
+    tab.hide()
+    wait(away)
+    tab.show()
+    expect heading(tab) == expected
+  }
+}

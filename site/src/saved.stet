@@ -41,7 +41,8 @@ pub fn change_known(change: pure fn(edit Known)) {
 // Goes on with today's session, or starts one.
 pub fn resume() {
   today = local_day()
-  if @reader.drill.session.day != today { @history.clear() }
+  if @reader.drill.session.day == today { return }
+  @history.clear()
   change_drill((drill, rng) => drill.resume(today, edit rng))
 }
 
