@@ -50,3 +50,61 @@ test "no word has letters that would change a plain sound" {
     }
   }
 }
+
+// English's letter teams, longest first. They're written out by hand, and not taken from the code.
+const english_teams = """
+  eigh augh ough igh tch dge air ear eer oor oar our are ere ire ore ure
+  sh ch th wh ph gh ck ng nk qu kn gn wr rh mb mn bt
+  bb cc dd ff gg ll mm nn pp rr ss tt vv zz
+  ai ay au aw ea ee ei eu ew ey ie oa oe oi oo ou ow oy ue ui uy ar er ir or ur
+  """
+
+// Divides a word as a teacher would, from its letters alone. So "shakes" gives sh, a_e, k and s.
+fn divided_by_eye(text: Str) -> List<Text> {
+  var pieces = List<Text>(), at = 0
+  while at < text.size {
+    piece = english_teams.words().list().first_where(team => text[at..].starts_with(team))
+      else text[at..at + 1]
+    at += piece.size
+    count = pieces.size
+    if piece == "e" and count >= 2 and pieces[count - 2] is "a" | "e" | "i" | "o" | "u" {
+      pieces[count - 2] += "_e"
+    } else {
+      pieces.push(piece)
+    }
+  }
+
+  pieces
+}
+
+test "every word is divided as a teacher would divide its letters" {
+  for entry in entries {
+    :sounded(spelling) = entry.word else continue
+    expect spelling.sounds.map(sound => sound.label())
+      == divided_by_eye(spelling.text().lower_ascii())
+  }
+}
+
+// Every list of sounds that has these letters, if each e is sounded.
+fn divisions_of(text: Str) -> List<List<Sound>> {
+  if text.is_empty() { return [[]] }
+
+  var divisions = List<List<Sound>>()
+  for first in Sound.all {
+    if first.has_silent_e() { continue }
+    rest = text.strip_prefix(first.letters) else continue
+    for others in divisions_of(rest) { divisions.push([first] + others) }
+  }
+
+  divisions
+}
+
+test "no word of the bank would be accepted with its letters divided any other way" {
+  for entry in entries {
+    :sounded(spelling) = entry.word else continue
+    for sounds in divisions_of(spelling.text().lower_ascii()) {
+      is_same = sounds.map(sound => sound.label()) == spelling.sounds.map(sound => sound.label())
+      expect (Spelling.of(sounds) is not none) == is_same
+    }
+  }
+}

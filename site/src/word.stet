@@ -2,6 +2,7 @@
 import json { Json }
 import unicode
 import ./sounds { Sound }
+import ./teams { is_well_divided }
 
 // A word that's divided into sounds. Its letters are worked out from those sounds, so the two can't
 // disagree. Other files can only make one through `Spelling.of`.
@@ -95,28 +96,6 @@ spec fn is_whole_sound(part: Part, sounds: [Sound]) -> Bool {
 
 fn shape_of(sound: Sound) -> Shape {
   if sound.has_silent_e() { :vowel_before_e } else if sound.is_team() { :team } else { :letter }
-}
-
-fn is_well_divided(sounds: [Sound]) -> Bool {
-  not sounds.is_empty() and not splits_a_team(written_parts(sounds).map(part => part.letters))
-}
-
-// Whether any team's letters stand on both sides of a gap between two pieces.
-fn splits_a_team(pieces: [Text]) -> Bool {
-  for gap in 1..pieces.size {
-    (left, right) = (pieces[..gap].join(""), pieces[gap..].join(""))
-    if Sound.all.any(team => spans(team.letters, left, right)) { return true }
-  }
-
-  false
-}
-
-fn spans(letters: [u8], left: [u8], right: [u8]) -> Bool {
-  for cut in 1..letters.size {
-    if left.ends_with(letters[..cut]) and right.starts_with(letters[cut..]) { return true }
-  }
-
-  false
 }
 
 pub fn capitalized(text: Str) -> Text {
