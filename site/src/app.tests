@@ -76,6 +76,20 @@ test "a saved sentence that needs an untaught sound is never shown" {
   expect tab.count(css(".stage")) == 0
 }
 
+test "a saved word that splits a team is never shown, though its letters are all taught" {
+  tab = open_shop_pip()
+  open_step(tab, "Sounds")
+  for sound in ["s as in sun", "h as in hat"] { tab.click(sound) }
+  open_step(tab, "Read")
+  saved_text = tab.stored(:local, "readers") else panic("nothing was saved")
+  (before, some(after)) = saved_text.cut_text(`{"sounded":{"sounds":[`) else panic("no word")
+  for (put_in, cards) in [(`"sh","o",`, 1), (`"s","h","o",`, 0)] {
+    tab.store(:local, "readers", before + `{"sounded":{"sounds":[` + put_in + after)
+    tab.reload()
+    expect tab.count(css(".stage")) == cards and tab.count(css(".alert")) == 1 - cards
+  }
+}
+
 test "the page says so if what was saved can't be read" {
   tab = open_tab("/")
   expect tab.count(css(".alert")) == 0

@@ -4,6 +4,7 @@ import ./chain { Chain }
 import ./known { Known }
 import ./sentence { Sentence, Token }
 import ./sounds { Sound }
+import ./teams { is_well_divided }
 import ./word { Spelling, Word }
 
 // More chains than this after one sentence would wear a child out.
@@ -29,6 +30,21 @@ pub fn Exercise.is_readable(self, known: Known) -> Bool {
     :warm_up(words) => words.all(word => known.can_read(word))
     :sentence(sentence) => sentence.tokens.all(token => known.can_read(token.word))
     :chain(chain) => chain.words.all(word => known.can_read(:sounded(word)))
+  }
+}
+
+pub fn Exercise.keeps_teams_whole(self) -> Bool {
+  match self {
+    :warm_up(words) => words.all(word => has_whole_teams(word))
+    :sentence(sentence) => sentence.tokens.all(token => has_whole_teams(token.word))
+    :chain(chain) => chain.words.all(word => is_well_divided(word.sounds))
+  }
+}
+
+fn has_whole_teams(word: Word) -> Bool {
+  match word {
+    :sounded(spelling) => is_well_divided(spelling.sounds)
+    :sight(_) => true
   }
 }
 

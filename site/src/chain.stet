@@ -13,6 +13,13 @@ pub type Chain { pub readonly trouble: Sound, pub readonly words: List<Spelling>
   claim every i in 1..@words.size {
     change_between(@words[i - 1].sounds, @words[i].sounds) is not none
   }
+  claim every i in 1..@words.size {
+    @words[i - 1].sounds.has(@trouble) or @words[i].sounds.has(@trouble)
+  }
+  // allow(slow-guard): a chain has at most six words.
+  claim every later in 0..@words.size {
+    every earlier in 0..later { @words[earlier].sounds != @words[later].sounds }
+  }
 
 pub Chain is Json
 

@@ -2,7 +2,7 @@
 import json { Json }
 import random { Rng }
 import time
-import ./card { Card, Reading, Tap, Trouble }
+import ./card { Card, Exercise, Reading, Tap, Trouble }
 import ./chain
 import ./known { Known }
 import ./progress { Progress }
@@ -37,6 +37,9 @@ pub type Drill {
   // She is never shown a word that she hasn't the means to read, even if a sound is unticked
   // midway.
   claim every card in @cards { card.exercise.is_readable(@known) }
+  // Nor one that splits a team. A saved word doesn't come through `Spelling.of`, and is checked
+  // only by this.
+  claim every card in @cards { card.exercise.keeps_teams_whole() }
 
 pub Drill is Json
 
@@ -70,7 +73,7 @@ pub fn Drill.start_session(edit self, today: time.Date, edit rng: Rng) {
 
   shaky = Vocabulary(@known).only(word => @progress.is_shaky(word)).words()
   warm_up = rng.sample(shaky, max_warm_up_words)
-  if not warm_up.is_empty() { @cards.push(Card { exercise: :warm_up(warm_up) }) }
+  if not warm_up.is_empty() { @add_card(:warm_up(warm_up)) }
   @deal(edit rng)
 }
 
@@ -119,6 +122,14 @@ fn Drill.set_card_aside(edit self) {
   @remove_card()
 }
 
+fn Drill.add_card(edit self, exercise: Exercise) {
+  proved require exercise.is_readable(@known)
+
+  // The build has checked every word of the bank, but the prover can't follow that into a constant.
+  if not exercise.keeps_teams_whole() { panic("a word splits a letter team") }
+  @cards.push(Card { exercise })
+}
+
 fn Drill.remove_card(edit self) {
   card = @cards.remove(0)
   if card.exercise is :sentence(seen) { @session.sentences_seen.push(seen.text()) }
@@ -141,7 +152,7 @@ fn Drill.add_chain(edit self, trouble: Trouble, edit rng: Rng) {
   claim @known == old @known
 
   built = chain.build(trouble.word, trouble.sound, Vocabulary(@known).spellings(), edit rng)
-  @cards.push(Card { exercise: :chain(built) })
+  @add_card(:chain(built))
 }
 
 // Composes the next sentence, if one is due and she knows enough for one.
@@ -156,7 +167,7 @@ fn Drill.deal(edit self, edit rng: Rng) {
     edit rng,
     word => weight(word, @progress, @known.names, wanted),
   )
-  if composed is some(next) { @cards.push(Card { exercise: :sentence(next) }) }
+  if composed is some(next) { @add_card(:sentence(next)) }
 }
 
 // Sentences lean toward shaky words and the names that she knows, then toward the `wanted` sounds,

@@ -145,3 +145,51 @@ test "whatever the adult does, only taught sounds show, and the drill reads back
 
   expect json.try_decode<Drill>(json.encode(drill)) == drill
 }
+
+// The first release saved this, partway through the chain "shop, ship, pip".
+const saved_drill = `{"known":{"sounds":["s","p","i","o","h","sh"],"sight_words":[],"names":[]},`
+  + `"progress":{"session":1,"words":{"shop":{"is_shaky":true,"session":1,"missed":["sh"]}}},`
+  + `"session":{"day":"2027-01-04","stickers":["🛒"],"sentences_seen":["Shop, Pip!"],`
+  + `"words_read":3,"words_misread":1},"cards":[{"exercise":{"chain":{"trouble":"sh","words":[`
+  + `{"sounds":["sh","o","p"],"is_name":false},{"sounds":["sh","i","p"],"is_name":false},`
+  + `{"sounds":["p","i","p"],"is_name":true}]}},"taps":[{"position":1,"place":1}],"step":1}]}`
+
+test "a drill that the first release saved is read, and written the same way" {
+  drill = json.decode<Drill>(saved_drill)
+  expect showing(drill) == ["shop", "ship", "Pip"] and json.encode(drill) == saved_drill
+}
+
+test "a saved chain that breaks a rule is refused" {
+  third_word = each(
+    `["sh","i","p","t"]`,  // She hasn't been taught t.
+    `["p","o","p"]`,       // Two sounds change.
+    `["sh","o","p"]`,      // It has come before.
+    `["sh","i","p","h"]`,  // It splits ph.
+  )
+  expect json.try_decode<Drill>(saved_drill.replace(`["p","i","p"]`, third_word)) is none
+}
+
+test "a saved chain that isn't about its trouble is refused" {
+  expect json.try_decode<Drill>(saved_drill.replace(`"trouble":"sh"`, `"trouble":"o"`)) is none
+}
+
+test "a saved card of any kind is read back only if its words are well divided" {
+  var rng = random.new(1)
+  ship = Spelling.parse("sh.i.p") else panic("not a word")
+  tokens: List<sentence.Token> = [sentence.Token { word: :sounded(ship) }]
+  exercise = each(
+    Exercise.warm_up([:sight("the"), :sounded(ship)]),
+    Exercise.sentence(sentence.Sentence { tokens, sticker: "" }),
+    Exercise.chain(chain.build(ship, :i, [], edit rng)),
+  )
+  drill = Drill {
+    known: Known { sounds: Sound.all, sight_words: ["the"] },
+    cards: [Card { exercise }],
+  }
+
+  text = json.encode(drill)
+  expect json.try_decode<Drill>(text) == drill
+  for sounds in [`"s","h","i","p"`, `"b","i","k","e"`, `"k","n","i","t"`, `"b","i_e"`, ""] {
+    expect json.try_decode<Drill>(text.replace(`["sh","i","p"]`, "[{sounds}]")) is none
+  }
+}
