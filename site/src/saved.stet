@@ -40,7 +40,8 @@ pub fn change_known(change: pure fn(edit Known)) {
 
 // Goes on with today's session, or starts one.
 pub fn resume() {
-  // Saving now would clear the warning before anyone had seen it, and there's nothing to go on with.
+  // Saving now would clear the warning before anyone had seen it, and there's nothing to go on
+  // with.
   if @is_unreadable { return }
 
   today = local_day()

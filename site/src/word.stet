@@ -23,7 +23,7 @@ pub data Part { letters: Text, place: Int, shape: Shape }
 // Returns none if there are no sounds, or if they cut through a team, as s.h.i.p does.
 pub fn Spelling.of(sounds: [Sound], is_name: Bool = false) -> Spelling? {
   claim (result is not none) == is_well_divided(sounds)
-  claim if result is some(spelling) { spelling.sounds == sounds }
+  claim if result is some(spelling) { spelling.sounds == sounds and spelling.is_name == is_name }
 
   if is_well_divided(sounds) { Spelling { sounds: copy sounds, is_name } } else { none }
 }
@@ -61,6 +61,14 @@ pub fn Word.sounds(self) -> List<Sound> {
 
 // The parts from left to right. A sight word is a single part.
 pub fn Word.parts(self, is_capital: Bool = false) -> List<Part> {
+  claim if self is :sounded(spelling) {
+    is_same_but_for_capital(result, written_parts(spelling.sounds))
+  }
+
+  claim if self is :sight(text) {
+    is_same_but_for_capital(result, [Part { letters: text, place: 0, shape: :whole_word }])
+  }
+
   var parts = match self {
     :sounded(spelling) => written_parts(spelling.sounds)
     :sight(text) => [Part { letters: text, place: 0, shape: :whole_word }]
@@ -74,9 +82,31 @@ pub fn Word.parts(self, is_capital: Bool = false) -> List<Part> {
   parts
 }
 
+spec fn is_same_but_for_capital(drawn: [Part], plain: [Part]) -> Bool {
+  drawn.size == plain.size and every i, part in drawn {
+    part.place == plain[i].place
+      and part.shape == plain[i].shape
+      and (part.letters == plain[i].letters
+        or (i == 0 and part.letters == capitalized(plain[i].letters)))
+  }
+}
+
 fn written_parts(sounds: [Sound]) -> List<Part> {
   // Each part is all the letters of one sound, or else that sound's silent e.
   claim every part in result { is_whole_sound(part, sounds) }
+
+  // Every sound is there, once and in order.
+  claim result.filter(part => part.shape != :silent_e).map(part => part.place)
+    == range_list(0, sounds.size)
+
+  // So is every silent e, just after the sound that follows its vowel.
+  claim result.filter(part => part.shape == :silent_e).map(part => part.place)
+    == range_list(0, sounds.size - 1).filter(place => sounds[place].has_silent_e())
+  claim every i, part in result {
+    if part.shape == :silent_e {
+      part.letters == "e" and i >= 1 and result[i - 1].place == part.place + 1
+    }
+  }
 
   var parts = List<Part>()
   for place, sound in sounds {
