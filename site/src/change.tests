@@ -33,4 +33,6 @@ test "a piece that's heard as two sounds can stay but not change" {
   expect change("f.o.x", "b.o.x") == :swap(0)
   expect change("f.o.x", "f.o.g") is none
   expect change("i.t", "qu.i.t") is none
+  expect change("s.i.nk", "w.i.nk") == :swap(0)
+  expect change("s.i.nk", "s.i.t") is none
 }

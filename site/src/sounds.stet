@@ -1,5 +1,6 @@
 // The letter sounds that a child can be taught, in the order of a typical phonics course.
 import json { Json }
+import ./speech { heard }
 
 pub table Group | title: Str {
   first         | "First sounds"
@@ -94,7 +95,11 @@ pub fn Sound.is_team(self) -> Bool { @letters.size > 1 }
 pub fn Sound.is_vowel(self) -> Bool { @letters[0] is 'a' | 'e' | 'i' | 'o' | 'u' }
 
 // These are taught as one piece, but the ear hears two sounds in each: ks, kw and ngk.
-pub fn Sound.is_double(self) -> Bool { self is :x | :qu | :nk }
+pub fn Sound.is_double(self) -> Bool {
+  claim result == (heard(self).size != 1)
+
+  self is :x | :qu | :nk
+}
 
 // How a teacher writes the sound, as in "sh" or "a_e".
 pub fn Sound.label(self) -> Text {
@@ -105,6 +110,8 @@ pub fn Sound.label(self) -> Text {
 pub fn Sound.description(self) -> Text { "{@label()} as in {@example}" }
 
 pub fn Sound.is_said_like(self, other: Sound) -> Bool {
+  claim result == (heard(self) == heard(other))
+
   first_spelling(self) == first_spelling(other)
 }
 
