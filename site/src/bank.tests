@@ -2,6 +2,26 @@ fn sounds_of(text: Str) -> List<Sound>? {
   entries.first_where(entry => entry.word.text() == text)?.word.sounds()
 }
 
+test "every word that's written in words.txt is in the bank, under its heading" {
+  var heading = "", listed = List<(Text, Text)>()
+  for line in source.utf8_lossy().lines() {
+    if line.starts_with("[") { heading = line.replace("[", "").replace("]", "") }
+    if line.starts_with("[") or line.starts_with("#") { continue }
+    for written in line.words() { listed.push((heading, written.cut('=').0.lower_ascii())) }
+  }
+
+  expect listed.size > 1000
+    and listed == entries[..listed.size].map(entry => {
+      divided = entry.word.sounds()
+        .map(sound => if sound == :or_corn { "or" } else { sound.name })
+        .join(".")
+      (
+        Text(entry.role.name),
+        if entry.word is :sight(text) { "*{text.lower_ascii()}" } else { divided },
+      )
+    })
+}
+
 test "an added s is said as the sound before it requires" {
   expect sounds_of("cats") == [:c, :a, :t, :s]
   expect sounds_of("dogs") == [:d, :o, :g, :s_bugs]

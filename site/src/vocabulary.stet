@@ -10,6 +10,15 @@ pub type Vocabulary { pub readonly known: Known, pub readonly entries: List<Entr
 pub fn Vocabulary.new(known: Known) -> Vocabulary {
   claim result.known == known
 
+  // No word that she can read is left out, and none is sounded out unless the bank divides it.
+  claim every entry in bank.entries {
+    if known.can_read(entry.word) { result.entries.has(entry) }
+  }
+
+  claim every entry in result.entries {
+    if entry.word is :sounded(_) { bank.entries.has(entry) }
+  }
+
   offered = bank.entries.map(entry => as_known(entry, known)) + words_of_her_own(known)
   Vocabulary { known, entries: offered.filter(entry => known.can_read(entry.word)) }
 }
@@ -32,7 +41,10 @@ fn words_of_her_own(known: Known) -> List<Entry> {
 
 pub fn Vocabulary.only(self, keep: pure fn(Word) -> Bool) -> Vocabulary {
   claim result.known == @known
-  claim every entry in result.entries { keep(entry.word) }
+  claim every entry in result.entries { keep(entry.word) and @entries.has(entry) }
+  claim every entry in @entries {
+    if keep(entry.word) { result.entries.has(entry) }
+  }
 
   Vocabulary { known: @known, entries: @entries.filter(entry => keep(entry.word)) }
 }
@@ -42,6 +54,11 @@ pub fn Vocabulary.words(self) -> List<Word> {
   claim every word in result { @known.can_read(word) }
   claim every word in result {
     any entry in @entries { entry.word == word }
+  }
+
+  claim every entry in @entries { result.has(entry.word) }
+  claim every later in 0..result.size {
+    every earlier in 0..later { result[earlier] != result[later] }
   }
 
   var seen = Set<Word>(), words = List<Word>()
@@ -56,7 +73,10 @@ pub fn Vocabulary.words(self) -> List<Word> {
 
 // The words that can be sounded out, leaving aside people's names.
 pub fn Vocabulary.spellings(self) -> List<Spelling> {
-  claim every spelling in result { @known.can_read(:sounded(spelling)) }
+  claim every spelling in result { @known.can_read(:sounded(spelling)) and not spelling.is_name }
+  claim every entry in @entries {
+    if entry.word is :sounded(spelling) and not spelling.is_name { result.has(spelling) }
+  }
 
   var spellings = List<Spelling>()
   for word in @words() {

@@ -1,4 +1,5 @@
 import ./known { common_sight_words }
+import ./sounds { Sound }
 
 fn texts(known: Known) -> List<Text> { Vocabulary(known).words().map(word => word.text()).sorted() }
 
@@ -34,4 +35,23 @@ test "words from outside the bank are names or are quoted" {
 
 test "the bank has every sight word that's offered for ticking" {
   expect common_sight_words.filter(text => not bank.has(text)) == []
+}
+
+test "a chain is offered every word of the bank but its names, however long" {
+  offered = Set.of(Vocabulary(Known { sounds: Sound.all }).spellings().map(word => word.text()))
+  expect ["ax", "stamp", "pumpkins"].all(text => offered.has(text)) and not offered.has("Pat")
+  for entry in bank.entries {
+    expect offered.has(entry.word.text()) == (entry.word is :sounded(_) and entry.role != :name)
+  }
+}
+
+test "each sight word and name is offered once, and no others are" (picks: List<u8>) {
+  choices = ["the", "see", "cat", "I", "Sam", "Maya", "because", "sam", "Cat"]
+  chosen = picks.map(pick => Text(choices[pick % choices.size]))
+  known = Known {
+    sight_words: chosen[..chosen.size / 2].list(),
+    names: chosen[chosen.size / 2..].list(),
+  }
+
+  expect texts(known) == choices.filter(text => chosen.has(text)).map(text => Text(text)).sorted()
 }
