@@ -110,6 +110,8 @@ pub fn Card.troubles(self) -> List<Trouble> {
     any token in @tokens() { token.word == :sounded(trouble.word) }
   }
 
+  claim if @exercise is :chain(_) { result.is_empty() }
+
   if @exercise is :chain(_) { return [] }
 
   var troubles = List<Trouble>()

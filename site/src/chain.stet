@@ -3,6 +3,7 @@ import json { Json }
 import random { Rng }
 import ./change { change_between, is_one_sound_apart }
 import ./sounds { Sound }
+import ./speech { is_heard_one_apart, spoken }
 import ./word { Spelling }
 
 pub const max_length = 6
@@ -23,9 +24,16 @@ pub type Chain { pub readonly trouble: Sound, pub readonly words: List<Spelling>
 
 pub Chain is Json
 
+pub proof fn neighbors_are_heard_one_apart(links: Chain, i: Int) {
+  require 1 <= i < links.words.size
+  claim is_heard_one_apart(spoken(links.words[i - 1].sounds), spoken(links.words[i].sounds))
+
+  change.one_change_is_heard(links.words[i - 1].sounds, links.words[i].sounds)
+}
+
 // A chain may step away from the trouble for one word, to set another sound beside it, and then has
 // to come back. It never has the same word twice.
-spec fn may_follow(earlier: [Spelling], next: Spelling, trouble: Sound) -> Bool {
+pub spec fn may_follow(earlier: [Spelling], next: Spelling, trouble: Sound) -> Bool {
   last = earlier.last() else return false
   is_one_sound_apart(last.sounds, next.sounds)
     and (last.sounds.has(trouble) or next.sounds.has(trouble))
@@ -38,32 +46,65 @@ pub spec fn is_chain(words: [Spelling], start: Spelling, trouble: Sound, pool: [
   }
 }
 
-spec fn is_finished(words: [Spelling], trouble: Sound, pool: [Spelling]) -> Bool {
-  words.size == max_length or every next in pool { not may_follow(words, next, trouble) }
+// Whether `words` goes on from `earlier` with words from `pool`.
+pub spec fn goes_on(
+  words: [Spelling],
+  earlier: [Spelling],
+  trouble: Sound,
+  pool: [Spelling],
+) -> Bool {
+  earlier.size <= words.size <= max(earlier.size, max_length)
+    and (every i in 0..earlier.size { words[i] == earlier[i] })
+    and every i in earlier.size..words.size {
+      pool.has(words[i]) and may_follow(words[..i], words[i], trouble)
+    }
 }
 
-// Begins with the misread word, and goes on with words from `pool`. It tries several ways through,
-// and keeps the best.
+pub spec fn is_finished(words: [Spelling], trouble: Sound, pool: [Spelling]) -> Bool {
+  words.size >= max_length or every next in pool { not may_follow(words, next, trouble) }
+}
+
+// Begins with the misread word, and goes on with words from `pool`.
 pub fn build(start: Spelling, trouble: Sound, pool: [Spelling], edit rng: Rng) -> Chain {
   claim result.trouble == trouble and is_chain(result.words, start, trouble, pool)
 
   // It's only cut short when no word fits.
   claim is_finished(result.words, trouble, pool)
 
-  var best = walk(start, trouble, pool, edit rng)
+  Chain { trouble, words: best_walk([start], trouble, pool, edit rng) }
+}
+
+// A chain that stopped short may have somewhere to go, once more words can be read.
+pub fn Chain.continued(self, pool: [Spelling], edit rng: Rng) -> Chain {
+  claim result.trouble == @trouble and goes_on(result.words, @words, @trouble, pool)
+  claim is_finished(result.words, @trouble, pool)
+
+  Chain { trouble: @trouble, words: best_walk(@words, @trouble, pool, edit rng) }
+}
+
+// Tries several ways through, and keeps the best.
+fn best_walk(
+  earlier: [Spelling],
+  trouble: Sound,
+  pool: [Spelling],
+  edit rng: Rng,
+) -> List<Spelling> {
+  claim goes_on(result, earlier, trouble, pool) and is_finished(result, trouble, pool)
+
+  var best = walk(earlier, trouble, pool, edit rng)
   for _ in 1..attempts {
-    other = walk(start, trouble, pool, edit rng)
+    other = walk(earlier, trouble, pool, edit rng)
     if merit(other, trouble) > merit(best, trouble) { best = other }
   }
 
-  Chain { trouble, words: best }
+  best
 }
 
-fn walk(start: Spelling, trouble: Sound, pool: [Spelling], edit rng: Rng) -> List<Spelling> {
-  claim is_chain(result, start, trouble, pool) and is_finished(result, trouble, pool)
+fn walk(earlier: [Spelling], trouble: Sound, pool: [Spelling], edit rng: Rng) -> List<Spelling> {
+  claim goes_on(result, earlier, trouble, pool) and is_finished(result, trouble, pool)
 
   targets = pool.filter(word => word.sounds.has(trouble))
-  var words: List<Spelling> = [start]
+  var words = earlier.list()
   while words.size < max_length {
     choices = pool.filter(next => fits(words, next, trouble))
     if choices.is_empty() { break }

@@ -37,3 +37,11 @@ test "with the whole bank, a common word gets a full chain that ends on its trou
     build(spelling(start), trouble, Vocabulary(Known { sounds: Sound.all }).spellings(), edit rng)
   expect chain.words.size == 6 and chain.words[5].sounds.has(trouble)
 }
+
+test "a chain is continued from where it stopped, and keeps the words that it had" {
+  var rng = random.new(1)
+  pool = ["sh.o.p", "sh.o.t", "sh.i.n"].map(divided => spelling(divided))
+  short = build(spelling("sh.i.p"), :sh, pool[..1], edit rng)
+  expect short.continued(pool, edit rng).words.map(word => word.text()) == ["ship", "shop", "shot"]
+  expect short.continued([], edit rng) == short
+}

@@ -2,8 +2,9 @@
 import json { Json }
 import random { Rng }
 import time
+import ./bank
 import ./card { Card, Exercise, Reading, Tap, Trouble }
-import ./chain
+import ./chain { Chain, may_follow }
 import ./known { Known }
 import ./progress { Progress }
 import ./sentence
@@ -40,6 +41,26 @@ pub type Drill {
   // Nor one that splits a team. A saved word doesn't come through `Spelling.of`, and is checked
   // only by this.
   claim every card in @cards { card.exercise.keeps_teams_whole() }
+  // No chain stops while a word would fit. This isn't asked of a saved drill, which could then be
+  // made unreadable by adding a word to the bank.
+  claim every pub method {
+    if chains_go_on(old @cards, old @known) { chains_go_on(@cards, @known) }
+  }
+
+spec fn chains_go_on(cards: [Card], known: Known) -> Bool {
+  every card in cards {
+    if card.exercise is :chain(links) { has_gone_all_the_way(links, known) }
+  }
+}
+
+// It has six words, or else nothing in the whole bank that she can sound out could come next.
+spec fn has_gone_all_the_way(links: Chain, known: Known) -> Bool {
+  links.words.size >= 6 or every entry in bank.entries {
+    if entry.word is :sounded(next) and not next.is_name and known.can_read(entry.word) {
+      not may_follow(links.words, next, links.trouble)
+    }
+  }
+}
 
 pub Drill is Json
 
@@ -47,11 +68,12 @@ pub fn Drill.new() -> Drill { Drill {} }
 
 // A sentence that has no taps is replaced, so that newly ticked sounds are used at once.
 pub fn Drill.set_known(edit self, known: Known, edit rng: Rng) {
-  claim @known == known
+  claim @known == known and chains_go_on(@cards, known)
 
   if @cards.first() is some(showing) and not is_worth_keeping(showing, known) { @set_card_aside() }
   @cards.retain(card => card.exercise.is_readable(known))
   @known = known
+  @continue_chains(edit rng)
   @deal(edit rng)
 }
 
@@ -83,6 +105,11 @@ pub fn Drill.toggle(edit self, tap: Tap) {
 
 // Counts what has just been read, and moves on to the next word of a chain, or the next card.
 pub fn Drill.advance(edit self, edit rng: Rng) {
+  // Each of a card's troubles gets its chain.
+  claim if (old @cards).first() is some(read) {
+    every trouble in read.troubles() { has_chain_for(@cards, trouble) }
+  }
+
   card = copy (@cards.first() else return)
   for reading in card.readings() { @note(reading) }
   if card.has_more_steps() {
@@ -92,8 +119,23 @@ pub fn Drill.advance(edit self, edit rng: Rng) {
 
   @remove_card()
   if card.exercise is :sentence(read) { @session.stickers.push(read.sticker) }
-  for trouble in card.troubles() { @add_chain(trouble, edit rng) }
+  troubles = card.troubles()
+  for done, trouble in troubles {
+    invariant if chains_go_on(old @cards, old @known) { chains_go_on(@cards, @known) }
+    invariant every earlier in troubles[..done] { has_chain_for(@cards, earlier) }
+
+    @add_chain(trouble, edit rng)
+  }
+
   @deal(edit rng)
+}
+
+spec fn has_chain_for(cards: [Card], trouble: Trouble) -> Bool {
+  any card in cards {
+    card.exercise is :chain(links)
+      and links.trouble == trouble.sound
+      and links.words[0] == trouble.word
+  }
 }
 
 pub fn Drill.skip(edit self, edit rng: Rng) {
@@ -125,9 +167,13 @@ fn Drill.set_card_aside(edit self) {
 fn Drill.add_card(edit self, exercise: Exercise) {
   proved require exercise.is_readable(@known)
 
-  // The build has checked every word of the bank, but the prover can't follow that into a constant.
+  @cards.push(Card { exercise: checked(exercise) })
+}
+
+// The build has checked every word of the bank, but the prover can't follow that into a constant.
+fn checked(take exercise: Exercise) -> Exercise {
   if not exercise.keeps_teams_whole() { panic("a word splits a letter team") }
-  @cards.push(Card { exercise })
+  exercise
 }
 
 fn Drill.remove_card(edit self) {
@@ -150,14 +196,32 @@ fn Drill.note(edit self, reading: Reading) {
 fn Drill.add_chain(edit self, trouble: Trouble, edit rng: Rng) {
   proved require @known.can_read(:sounded(trouble.word))
   claim @known == old @known
+  claim @cards.size == old @cards.size + 1 and @cards[..@cards.size - 1] == old @cards
+  claim @cards[@cards.size - 1].exercise is :chain(links)
+    and links.trouble == trouble.sound
+    and links.words[0] == trouble.word
+    and has_gone_all_the_way(links, @known)
 
   built = chain.build(trouble.word, trouble.sound, Vocabulary(@known).spellings(), edit rng)
   @add_card(:chain(built))
 }
 
+fn Drill.continue_chains(edit self, edit rng: Rng) {
+  claim @known == old @known and chains_go_on(@cards, @known)
+
+  for i in 0..@cards.size {
+    :chain(links) = @cards[i].exercise else continue
+    if links.words.size >= chain.max_length { continue }
+    longer = Exercise.chain(links.continued(Vocabulary(@known).spellings(), edit rng))
+    @cards[i].exercise = checked(longer)
+  }
+}
+
 // Composes the next sentence, if one is due and she knows enough for one.
 fn Drill.deal(edit self, edit rng: Rng) {
   claim @known == old @known
+  claim @cards == old @cards
+    or (old @cards.is_empty() and @cards.all(card => card.exercise is :sentence(_)))
 
   if not @cards.is_empty() or @session.is_complete() { return }
   wanted = @progress.shaky_sounds() + @known.sounds.last_items(newest_sounds)

@@ -111,6 +111,22 @@ test "unticking a sound midway takes its words away, and Back can't bring them a
   expect parts(tab) == ["H", "o", "p", "P", "i", "p"] and tab.is_disabled("Back")
 }
 
+test "a chain that had stopped goes on, once a newly ticked sound makes a word fit" {
+  tab = open_shop_pip()
+  tab.click("p in shop")
+  next(tab, times: 4)  // The chain is "shop", "ship", "pip" and "pop", in some order.
+  tab.click(css(".part:last-of-type"))
+  so_far = tab.texts(css(".links li"))
+  expect so_far.size == 4 and tab.has_text(css(".caption"), "No other word fits")
+  open_step(tab, "Sounds")
+  tab.click("h as in hat")
+  open_step(tab, "Read")
+  expect not tab.has_text(css(".caption"), "No other word fits")
+  expect tab.texts(css(".links li")) == so_far + ["", ""] and tapped(tab) == ["p"]
+  next(tab, times: 2)
+  expect tab.texts(css(".links li"))[4..].sorted() == ["hip", "hop"]
+}
+
 test "a reload keeps the place and the taps" {
   tab = open_shop_pip()
   tab.click("Sh in shop")
