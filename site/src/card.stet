@@ -76,7 +76,11 @@ pub fn Card.tapped_places(self, position: Int) -> List<Int> {
 
 // A second tap on the same part takes the first one back.
 pub fn Card.toggle(edit self, tap: Tap) {
-  claim @exercise == old @exercise
+  claim @exercise == old @exercise and @step == old @step
+  claim every other: Tap {
+    is_flipped = other == tap and @is_being_read(tap.position)
+    @taps.has(other) == ((old @taps).has(other) != is_flipped)
+  }
 
   if not @is_being_read(tap.position) { return }
   if @taps.has(tap) { @taps.retain(other => other != tap) } else { @taps.push(tap) }
@@ -88,19 +92,42 @@ pub fn Card.readings(self) -> List<Reading> {
     any token in @tokens() { token.word == reading.word }
   }
 
+  claim every position, token in @tokens() {
+    if @is_being_read(position) { result.has(@reading_at(position, token.word)) }
+  }
+
+  claim every reading in result {
+    any position, token in @tokens() {
+      @is_being_read(position) and reading == @reading_at(position, token.word)
+    }
+  }
+
   var readings = List<Reading>()
   for position, token in @tokens() {
-    if not @is_being_read(position) { continue }
-    var missed = List<Sound>()
-    for place, sound in token.word.sounds() {
-      if @taps.has(Tap { position, place }) { missed.push(sound) }
-    }
-
-    is_misread = @taps.any(tap => tap.position == position)
-    readings.push(Reading { word: token.word, is_misread, missed })
+    if @is_being_read(position) { readings.push(@reading_at(position, token.word)) }
   }
 
   readings
+}
+
+fn Card.reading_at(self, position: Int, word: Word) -> Reading {
+  // A word is misread just if it has a tap, and its missed sounds are just those that were tapped.
+  claim result.word == word
+  claim result.is_misread == any tap in @taps { tap.position == position }
+  claim every place, sound in word.sounds() {
+    if @taps.has(Tap { position, place }) { result.missed.has(sound) }
+  }
+
+  claim every missed in result.missed {
+    any place, sound in word.sounds() { sound == missed and @taps.has(Tap { position, place }) }
+  }
+
+  var missed = List<Sound>()
+  for place, sound in word.sounds() {
+    if @taps.has(Tap { position, place }) { missed.push(sound) }
+  }
+
+  Reading { word, is_misread: @taps.any(tap => tap.position == position), missed }
 }
 
 // The sounds that get a chain after this card, each with the first word that it was missed in. A
@@ -111,6 +138,22 @@ pub fn Card.troubles(self) -> List<Trouble> {
   }
 
   claim if @exercise is :chain(_) { result.is_empty() }
+
+  // Each is a sound that was missed in its word, and one is left out only to keep them to two.
+  claim result.size <= 2
+  claim every trouble in result {
+    any reading in @readings() {
+      reading.word == :sounded(trouble.word) and reading.missed.has(trouble.sound)
+    }
+  }
+
+  claim if @exercise is not :chain(_) and result.size < 2 {
+    every reading in @readings() {
+      every sound in reading.missed {
+        any trouble in result { trouble.sound == sound }
+      }
+    }
+  }
 
   if @exercise is :chain(_) { return [] }
 

@@ -46,6 +46,22 @@ pub type Drill {
   claim every pub method {
     if chains_go_on(old @cards, old @known) { chains_go_on(@cards, @known) }
   }
+  // Skipping, ticking and starting afresh never make a word secure.
+  claim every pub method except [advance] { secures_nothing(old @progress, @progress) }
+
+spec fn secures_nothing(before: Progress, after: Progress) -> Bool {
+  every word: Word {
+    if after.is_secure(word) { before.is_secure(word) }
+  }
+}
+
+spec fn has_noted_stumbles(progress: Progress, readings: [Reading]) -> Bool {
+  every reading in readings {
+    if reading.is_misread {
+      progress.is_shaky(reading.word) and progress.is_from_this_session(reading.word)
+    }
+  }
+}
 
 spec fn chains_go_on(cards: [Card], known: Known) -> Bool {
   every card in cards {
@@ -105,6 +121,16 @@ pub fn Drill.toggle(edit self, tap: Tap) {
 
 // Counts what has just been read, and moves on to the next word of a chain, or the next card.
 pub fn Drill.advance(edit self, edit rng: Rng) {
+  // A tapped word is shaky, even if the same word was read right elsewhere on the card.
+  claim if (old @cards).first() is some(read) { has_noted_stumbles(@progress, read.readings()) }
+
+  // A word only becomes secure by being read without a tap.
+  claim every word: Word {
+    if @progress.is_secure(word) and not (old @progress).is_secure(word) {
+      (old @cards).first() is some(read) and is_read_right(word, read.readings())
+    }
+  }
+
   // Each of a card's troubles gets its chain.
   claim if (old @cards).first() is some(read) {
     every trouble in read.troubles() { has_chain_for(@cards, trouble) }
@@ -130,6 +156,12 @@ pub fn Drill.advance(edit self, edit rng: Rng) {
   @deal(edit rng)
 }
 
+spec fn is_read_right(word: Word, readings: [Reading]) -> Bool {
+  any reading in readings {
+    reading.word.text() == word.text() and not reading.is_misread
+  }
+}
+
 spec fn has_chain_for(cards: [Card], trouble: Trouble) -> Bool {
   any card in cards {
     card.exercise is :chain(links)
@@ -139,13 +171,16 @@ spec fn has_chain_for(cards: [Card], trouble: Trouble) -> Bool {
 }
 
 pub fn Drill.skip(edit self, edit rng: Rng) {
+  claim if (old @cards).first() is some(read) { has_noted_stumbles(@progress, read.readings()) }
+
   @set_card_aside()
   @deal(edit rng)
 }
 
 // The drill as it would stand if the reading stopped here.
 pub fn Drill.so_far(self) -> Drill {
-  claim result.known == @known
+  claim result.known == @known and secures_nothing(@progress, result.progress)
+  claim if @cards.first() is some(read) { has_noted_stumbles(result.progress, read.readings()) }
 
   var stopped = copy self
   stopped.set_card_aside()
@@ -154,7 +189,7 @@ pub fn Drill.so_far(self) -> Drill {
 
 // A tapped word counts as misread, but the card's other words may never have been read at all.
 fn Drill.set_card_aside(edit self) {
-  claim @known == old @known
+  claim @known == old @known and secures_nothing(old @progress, @progress)
 
   card = copy (@cards.first() else return)
   for reading in card.readings() {
@@ -207,7 +242,8 @@ fn Drill.add_chain(edit self, trouble: Trouble, edit rng: Rng) {
 }
 
 fn Drill.continue_chains(edit self, edit rng: Rng) {
-  claim @known == old @known and chains_go_on(@cards, @known)
+  claim @known == old @known and identical(@progress, old @progress)
+  claim chains_go_on(@cards, @known)
 
   for i in 0..@cards.size {
     :chain(links) = @cards[i].exercise else continue
@@ -219,7 +255,7 @@ fn Drill.continue_chains(edit self, edit rng: Rng) {
 
 // Composes the next sentence, if one is due and she knows enough for one.
 fn Drill.deal(edit self, edit rng: Rng) {
-  claim @known == old @known
+  claim @known == old @known and identical(@progress, old @progress)
   claim @cards == old @cards
     or (old @cards.is_empty() and @cards.all(card => card.exercise is :sentence(_)))
 

@@ -193,3 +193,66 @@ test "a saved card of any kind is read back only if its words are well divided" 
     expect json.try_decode<Drill>(text.replace(`["sh","i","p"]`, "[{sounds}]")) is none
   }
 }
+
+// What the README says of a child's record, kept as a plain log of each word that was counted.
+data Counted { text: Text, session: Int, is_misread: Bool }
+
+fn is_shaky_by(log: [Counted], text: Str) -> Bool {
+  slip = log.last_where(it => it.text == text and it.is_misread) else return false
+  not log.any(it => it.text == text and it.session > slip.session)
+}
+
+// The words that are showing, and whether the model has a tap on each.
+fn words_showing(drill: Drill, taps: [(Int, Int)], session: Int) -> List<Counted> {
+  var counted = List<Counted>()
+  card = drill.cards.first() else return counted
+  for position, text in showing(drill) {
+    if card.exercise is :chain(_) and position != card.step { continue }
+    counted.push(Counted { text, session, is_misread: taps.any(tap => tap.0 == position) })
+  }
+
+  counted
+}
+
+test "over several sessions, her record agrees with a plain log of what was read" {
+  var rng = random.new(each(1..=6)), drill = drill_knowing([:s, :a, :t, :p, :i], edit rng)
+  var log = List<Counted>(), taps = List<(Int, Int)>(), session = 0
+  words = Vocabulary(drill.known).words()
+  for _ in 0..150 {
+    counted = words_showing(drill, taps, session)
+    choice = if counted.is_empty() { 19 } else { rng.below(20) }
+    if choice < 7 {
+      card = copy drill.cards[0]
+      position = if card.exercise is :chain(_) { card.step } else { rng.below(counted.size) }
+      tap = (Int(position), rng.below(2))
+      drill.toggle(Tap { position: tap.0, place: tap.1 })
+      if taps.has(tap) { taps.retain(other => other != tap) } else { taps.push(tap) }
+      continue
+    }
+
+    taps.clear()
+    log.extend(counted.filter(it => choice < 17 or it.is_misread))
+    match choice {
+      17 | 18 => drill.skip(edit rng)
+      19 => {
+        drill.start_session(tuesday, edit rng)
+        session += 1
+        shaky = words.filter(word => is_shaky_by(log, word.text()))
+        warm_up = if drill.cards[0].exercise is :warm_up(chosen) { copy chosen } else { [] }
+        expect Set.of(warm_up).size == min(5, shaky.size) and warm_up.all(word => shaky.has(word))
+      }
+      else => drill.advance(edit rng)
+    }
+
+    for word in words {
+      is_shaky = is_shaky_by(log, word.text())
+      expect drill.progress.is_shaky(word) == is_shaky
+      expect drill.progress.is_secure(word)
+        == (not is_shaky and log.any(it => it.text == word.text()))
+    }
+
+    today = log.filter(it => it.session == session)
+    expect drill.session.words_read == today.size
+    expect drill.session.words_misread == today.count(it => it.is_misread)
+  }
+}

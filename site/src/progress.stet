@@ -12,7 +12,11 @@ pub Progress is Json
 
 pub fn Progress.new() -> Progress { Progress {} }
 
-pub fn Progress.begin_session(edit self) { @session += 1 }
+pub fn Progress.begin_session(edit self) {
+  claim @session > old @session and identical(@words, old @words)
+
+  @session += 1
+}
 
 // A word that she has never been shown is neither secure nor shaky.
 pub fn Progress.is_secure(self, word: Word) -> Bool {
@@ -43,6 +47,7 @@ pub fn Progress.shaky_sounds(self) -> List<Sound> {
 // it's read right in a later session.
 pub fn Progress.note_right(edit self, word: Word) {
   claim @is_secure(word) == not (old @is_shaky(word) and old @is_from_this_session(word))
+  claim changes_only(word, old self, self)
 
   if @is_shaky(word) and @is_from_this_session(word) { return }
   @words[word.text()] = Standing { is_shaky: false, session: @session }
@@ -50,8 +55,16 @@ pub fn Progress.note_right(edit self, word: Word) {
 
 pub fn Progress.note_misread(edit self, word: Word, sounds: [Sound]) {
   claim @is_shaky(word) and @is_from_this_session(word)
+  claim every sound in sounds { @missed_in(word).has(sound) }
+  claim changes_only(word, old self, self)
 
   var missed = @missed_in(word)
   for sound in sounds { missed.push_unique(sound) }
   @words[word.text()] = Standing { is_shaky: true, session: @session, missed }
+}
+
+spec fn changes_only(word: Word, before: Progress, after: Progress) -> Bool {
+  after.session == before.session and every text: Text {
+    text == word.text() or after.words.get(text) == before.words.get(text)
+  }
 }
