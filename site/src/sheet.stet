@@ -16,6 +16,7 @@ pub data Sheet { words: List<Word>, sentences: List<Sentence> }
 pub fn Sheet.new(known: Known, progress: Progress, edit rng: Rng) -> Sheet {
   claim every word in result.words { known.can_read(word) }
   claim is_mostly_secure(result.words, progress)
+  claim is_full(result.words, Vocabulary(known).words(), progress)
   claim every line in result.sentences {
     every token in line.tokens {
       known.can_read(token.word) and progress.is_secure(token.word)
@@ -23,9 +24,8 @@ pub fn Sheet.new(known: Known, progress: Progress, edit rng: Rng) -> Sheet {
   }
 
   vocabulary = Vocabulary(known)
+  words = mix(vocabulary.words(), progress, edit rng)
   secure = vocabulary.only(word => progress.is_secure(word))
-  shaky = vocabulary.only(word => progress.is_shaky(word))
-  words = mix(secure.words(), shaky.words(), progress, edit rng)
   Sheet { words, sentences: sentences_from(secure, edit rng) }
 }
 
@@ -37,21 +37,26 @@ spec fn is_mostly_secure(words: [Word], progress: Progress) -> Bool {
     and every word in words { progress.is_secure(word) or progress.is_shaky(word) }
 }
 
-fn mix(secure: [Word], shaky: [Word], progress: Progress, edit rng: Rng) -> List<Word> {
-  proved require every word in secure { progress.is_secure(word) }
-  proved require every word in shaky { progress.is_shaky(word) }
-  claim is_mostly_secure(result, progress)
-  claim every word in result { secure.has(word) or shaky.has(word) }
+// It has all of her secure words, up to sixteen, and as many shaky ones as those can carry.
+spec fn is_full(words: [Word], readable: [Word], progress: Progress) -> Bool {
+  secure = words.count(word => progress.is_secure(word))
+  shaky = words.count(word => progress.is_shaky(word))
+  secure == min(16, readable.count(word => progress.is_secure(word)))
+    and shaky == min(min(4, secure / 3), readable.count(word => progress.is_shaky(word)))
+}
 
-  // The shaky words aren't just left out.
-  claim if secure.size >= 3 and shaky.size >= 1 {
-    result.count(word => progress.is_shaky(word)) >= 1
-  }
+fn mix(readable: [Word], progress: Progress, edit rng: Rng) -> List<Word> {
+  claim is_mostly_secure(result, progress) and is_full(result, readable, progress)
+  claim every word in result { readable.has(word) }
 
+  secure = readable.filter(word => progress.is_secure(word))
+  shaky = readable.filter(word => progress.is_shaky(word))
   easy = choose(secure, max_secure, progress, edit rng)
   hard = choose(shaky, min(max_shaky, easy.size / secure_for_each_shaky), progress, edit rng)
   prove easy.count(word => progress.is_shaky(word)) == 0
   prove hard.count(word => progress.is_shaky(word)) == hard.size
+  prove easy.count(word => progress.is_secure(word)) == easy.size
+  prove hard.count(word => progress.is_secure(word)) == 0
   var words = easy + hard
   rng.shuffle(edit words)
   words
