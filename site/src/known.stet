@@ -26,16 +26,31 @@ pub fn Known.can_read(self, word: Word) -> Bool {
 pub fn Known.knows_by_sight(self, text: Text) -> Bool { @sight_words.has(text) or @names.has(text) }
 
 pub fn Known.set_taught(edit self, sounds: [Sound], is_taught: Bool) {
+  // Ticking a sound teaches that sound and no other.
+  claim every sound: Sound {
+    @sounds.has(sound) == if sounds.has(sound) { is_taught } else { (old @sounds).has(sound) }
+  }
+
+  claim @sight_words == old @sight_words and @names == old @names
+
   @sounds =
     Sound.all.filter(sound => if sounds.has(sound) { is_taught } else { @sounds.has(sound) })
 }
 
 pub fn Known.set_sight_word(edit self, text: Text, is_known: Bool) {
+  claim every other: Text {
+    @sight_words.has(other) == if other == text { is_known } else { (old @sight_words).has(other) }
+  }
+
+  claim @sounds == old @sounds and @names == old @names
+
   if is_known { @sight_words.push_unique(text) } else { @sight_words.retain(it => it != text) }
 }
 
 // Replaces the sight words that have no box to tick.
 pub fn Known.set_other_words(edit self, typed: [Text]) {
+  claim @sounds == old @sounds and @names == old @names
+
   @sight_words.retain(text => common_sight_words.has(text))
   for text in typed_sight_words(typed.join(" ")) { @sight_words.push_unique(text) }
 }
@@ -45,6 +60,8 @@ pub fn Known.other_words(self) -> List<Text> {
 }
 
 pub fn Known.set_names(edit self, typed: [Text]) {
+  claim @sounds == old @sounds and @sight_words == old @sight_words
+
   @names.clear()
   for text in words_in(typed.join(" ")) { @names.push_unique(capitalized(text)) }
 }

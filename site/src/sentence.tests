@@ -53,6 +53,22 @@ test "a word with more weight comes more often" {
   expect with_kim >= 20
 }
 
+test "the text of a sentence has only her own words, at every point in the course" {
+  known = Known { sounds: Sound.all[..each(4..=Sound.all.size)].list(), sight_words: ["the", "I"] }
+  var hers = Set.of(["the", "i"].map(text => Text(text)))
+  for entry in bank.entries {
+    if entry.word is :sounded(word) and word.sounds.all(sound => known.sounds.has(sound)) {
+      hers.add(word.text().lower_ascii())
+    }
+  }
+
+  for text in sentences(known, 6) {
+    for word in text.lower_ascii().words() {
+      expect hers.has(word.bytes.filter(byte => byte is 'a'..='z').utf8_lossy())
+    }
+  }
+}
+
 test "every pattern can be filled from the bank" {
   vocabulary = Vocabulary(everything)
   available = wants_met_by(vocabulary)

@@ -1,4 +1,5 @@
 import test_tabs { BrowserTab, css, open_tab }
+import ./helpers { open_step, parts }
 
 with test_tabs
 
@@ -39,4 +40,18 @@ test "a sight word that can be sounded out is counted only there" {
   expect tab.is_visible("and 1 known by sight")
   for label in ["s as in sun", "ee as in tree"] { tab.click(label) }
   expect tab.texts(css(".count")) == ["1 word to sound out"] and tab.is_visible("Add sight words")
+}
+
+test "unticking a sight word takes it off the card that's showing" {
+  tab = open_tab("/")
+  tab.click("said")
+  enter(tab, "Names", "Maya")
+  enter(tab, "Other sight words", "again")
+  tab.click("Start reading")
+  tab.click("sight word Maya")
+  expect parts(tab) == ["Again", "said", "Maya"]
+  open_step(tab, "Sounds")
+  tab.click("said")
+  open_step(tab, "Read")
+  expect parts(tab) == [] and tab.is_visible("Choose sounds")
 }

@@ -1,5 +1,7 @@
+import json
 import test_tabs { css, open_tab, wait }
 import ./helpers { next, open_shop_pip, open_step }
+import ./roster { Roster }
 
 with test_tabs
 
@@ -11,6 +13,16 @@ test "the first sentence appears once there are sounds enough for one" {
   for label in ["s as in sun", "p as in pig"] { tab.click(label) }
   expect tab.texts(css(".count")) == ["10 words to sound out"]
   expect tab.texts(css(".sample .word")).any(word => word.starts_with("P a t"))
+}
+
+test "each box ticks its own sound, and no other" {
+  tab = open_tab("/")
+  for sound in Sound.all {
+    tab.click(sound.description())
+    saved_text = tab.stored(:local, "readers") else panic("nothing was saved")
+    expect json.decode<Roster>(saved_text).current.drill.known.sounds == [sound]
+    tab.click(sound.description())
+  }
 }
 
 test "one button ticks everything up to a group, and then unticks just that group" {
