@@ -3,12 +3,16 @@ import widgets/dialog
 import widgets/tabs
 import ./reader_menu { ReaderMenu }
 import ./reading_screen { ReadingScreen }
+import ./roster { Roster }
 import ./saved
 import ./sheet_screen { SheetScreen }
 import ./sounds_screen { SoundsScreen }
 import ./steps { Step }
 
 const config = site.Config { base: "./" }
+
+// A child's record is only erased once the adult has said yes.
+claim before Roster.remove(_, _) { dialog.confirm returned true }
 
 view Page() {
   <div id="top" class="page">

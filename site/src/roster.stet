@@ -1,6 +1,7 @@
 // The children that a volunteer reads with.
 import json { Json }
 import ./drill { Drill }
+import ./known { Known }
 
 pub data Reader { key id: Int, name: Text = "", drill: Drill = Drill() }
 
@@ -18,12 +19,26 @@ pub fn Roster.everyone(self) -> List<Reader> {
   (@others + [@current]).sorted_by(reader => reader.id)
 }
 
+spec fn has_record(roster: Roster, reader: Reader) -> Bool {
+  identical(reader, roster.current) or any other in roster.others { identical(other, reader) }
+}
+
 pub fn Roster.add(edit self, name: Str) {
+  // No child's record is lost, and the new child starts with no sounds and an id of her own.
+  claim every reader in old (@others + [@current]) {
+    has_record(self, reader) and reader.id != @current.id
+  }
+
+  claim @current.name == name and @current.drill.known == Known {}
+
   last_id = @everyone().map(reader => reader.id).max() else 0
   @others.push(replace(edit @current, Reader { id: last_id + 1, name }))
 }
 
 pub fn Roster.choose(edit self, id: Int) {
+  claim every reader in old (@others + [@current]) { has_record(self, reader) }
+  claim if (old @others).any(reader => reader.id == id) { @current.id == id }
+
   place = @others.find_where(reader => reader.id == id) else return
   chosen = @others.remove(place)
   @others.push(replace(edit @current, chosen))
@@ -37,11 +52,7 @@ pub fn Roster.rename(edit self, id: Int, name: Str) {
 
 pub fn Roster.remove(edit self, id: Int) {
   // No other child's record is lost.
-  claim every reader in old (@others + [@current]) {
-    reader.id == id
-      or identical(reader, @current)
-      or any other in @others { identical(other, reader) }
-  }
+  claim every reader in old (@others + [@current]) { reader.id == id or has_record(self, reader) }
 
   @others.retain(reader => reader.id != id)
   if @current.id == id { @current = @others.pop() else Reader { id: 1 } }
