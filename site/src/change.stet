@@ -99,6 +99,7 @@ pub proof fn one_change_is_heard(from: [Sound], to: [Sound]) {
     extra_is_heard(from, to, place)
   }
 
+  // Taking a sound away is adding one, the other way round.
   prove every place in 0..from.size {
     if is_extra_at(to, from, place) { is_heard_added(spoken(to), spoken(from)) }
   } by {
@@ -110,13 +111,7 @@ proof fn swap_is_heard(a: [Sound], b: [Sound], place: Int) {
   require is_swap_at(a, b, place)
   claim is_heard_swapped(spoken(a), spoken(b))
 
-  prove a[..place] == b[..place] and a[place + 1..] == b[place + 1..]
-
   spoken_around(a, place)
-  spoken_around(b, place)
-  at = spoken(a[..place]).size
-  prove spoken(a)[at] != spoken(b)[at]
-  prove spoken(a)[..at] == spoken(b)[..at] and spoken(a)[at + 1..] == spoken(b)[at + 1..]
 }
 
 proof fn extra_is_heard(short: [Sound], long: [Sound], place: Int) {
@@ -125,7 +120,6 @@ proof fn extra_is_heard(short: [Sound], long: [Sound], place: Int) {
 
   prove short == long[..place] + long[place + 1..]
 
-  spoken_joins(long[..place], long[place + 1..])
   spoken_around(long, place)
   at = spoken(long[..place]).size
   prove spoken(short) == spoken(long)[..at] + spoken(long)[at + 1..]
@@ -134,11 +128,4 @@ proof fn extra_is_heard(short: [Sound], long: [Sound], place: Int) {
 proof fn spoken_around(word: [Sound], place: Int) {
   require 0 <= place < word.size
   claim spoken(word) == spoken(word[..place]) + heard(word[place]) + spoken(word[place + 1..])
-
-  prove word == word[..place] + [word[place]] + word[place + 1..]
-
-  spoken_joins(word[..place], [word[place]])
-  spoken_joins(word[..place] + [word[place]], word[place + 1..])
 }
-
-proof fn spoken_joins(a: [Sound], b: [Sound]) { claim spoken(a + b) == spoken(a) + spoken(b) }

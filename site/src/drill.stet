@@ -57,10 +57,12 @@ spec fn secures_nothing(before: Progress, after: Progress) -> Bool {
 
 spec fn has_noted_stumbles(progress: Progress, readings: [Reading]) -> Bool {
   every reading in readings {
-    if reading.is_misread {
-      progress.is_shaky(reading.word) and progress.is_from_this_session(reading.word)
-    }
+    if reading.is_misread { has_stumbled_on(progress, reading.word) }
   }
+}
+
+spec fn has_stumbled_on(progress: Progress, word: Word) -> Bool {
+  progress.is_shaky(word) and progress.is_from_this_session(word)
 }
 
 spec fn chains_go_on(cards: [Card], known: Known) -> Bool {
@@ -137,7 +139,14 @@ pub fn Drill.advance(edit self, edit rng: Rng) {
   }
 
   card = copy (@cards.first() else return)
-  for reading in card.readings() { @note(reading) }
+  readings = card.readings()
+  for done, reading in readings {
+    // This keeps the proof quick.
+    invariant has_noted_stumbles(@progress, readings[..done])
+
+    @note(reading)
+  }
+
   if card.has_more_steps() {
     @cards[0].step += 1
     return
@@ -190,9 +199,14 @@ pub fn Drill.so_far(self) -> Drill {
 // A tapped word counts as misread, but the card's other words may never have been read at all.
 fn Drill.set_card_aside(edit self) {
   claim @known == old @known and secures_nothing(old @progress, @progress)
+  claim if (old @cards).first() is some(read) { has_noted_stumbles(@progress, read.readings()) }
 
   card = copy (@cards.first() else return)
-  for reading in card.readings() {
+  readings = card.readings()
+  for done, reading in readings {
+    // This keeps the proof quick.
+    invariant has_noted_stumbles(@progress, readings[..done])
+
     if reading.is_misread { @note(reading) }
   }
 
@@ -218,6 +232,10 @@ fn Drill.remove_card(edit self) {
 
 fn Drill.note(edit self, reading: Reading) {
   claim @known == old @known and @cards == old @cards
+  claim if reading.is_misread { has_stumbled_on(@progress, reading.word) }
+  claim every word: Word {
+    if has_stumbled_on(old @progress, word) { has_stumbled_on(@progress, word) }
+  }
 
   @session.words_read += 1
   if reading.is_misread {
@@ -230,7 +248,7 @@ fn Drill.note(edit self, reading: Reading) {
 
 fn Drill.add_chain(edit self, trouble: Trouble, edit rng: Rng) {
   proved require @known.can_read(:sounded(trouble.word))
-  claim @known == old @known
+  claim @known == old @known and identical(@progress, old @progress)
   claim @cards.size == old @cards.size + 1 and @cards[..@cards.size - 1] == old @cards
   claim @cards[@cards.size - 1].exercise is :chain(links)
     and links.trouble == trouble.sound

@@ -64,10 +64,6 @@ fn is_vowel(letter: u8) -> Bool { letter is 'a' | 'e' | 'i' | 'o' | 'u' }
 fn spans(team: [u8], left: [u8], right: [u8]) -> Bool {
   claim if team == left + right and left.size > 0 and right.size > 0 { result }
 
-  prove if team == left + right {
-    left.ends_with(team[..left.size]) and right.starts_with(team[left.size..])
-  }
-
   for cut in 1..team.size {
     invariant if team == left + right and left.size > 0 { cut <= left.size }
 
