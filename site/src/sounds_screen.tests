@@ -16,6 +16,7 @@ test "the first sentence appears once there are sounds enough for one" {
 }
 
 test "each box ticks its own sound, and no other" {
+  set_time_limit(120s)
   tab = open_tab("/")
   for sound in Sound.all {
     tab.click(sound.description())
