@@ -68,3 +68,16 @@ test "the child who was asked about is removed, though another tab has chosen an
   tab.click(css("#readers"))
   expect tab.texts(role(:menuitemradio)) == ["Ada"]
 }
+
+test "a child who is added while a dialog asks about a removed one is left alone" {
+  (tab, other) = (open_tab("/"), open_tab("/"))
+  enter_name(tab, "Add a reader", "Omar")
+  item = each("Remove this reader", "Rename this reader")
+  pick(tab, item)
+  pick(other, "Remove this reader")
+  other.click(role(:button, "Remove"))
+  enter_name(other, "Add a reader", "Ada")
+  tab.click(role(:button, if item == "Remove this reader" { "Remove" } else { "Save" }))
+  tab.click(css("#readers"))
+  expect tab.texts(role(:menuitemradio)) == ["Reader 1", "Ada"]
+}
