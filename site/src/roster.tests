@@ -48,3 +48,27 @@ test "each child keeps her own name and words, whatever is done to the others" (
     })
   }
 }
+
+// A dialog, or another tab, may hold on to an id for any length of time.
+test "an id is never given to a second child, even after a reload" (steps: List<Step>) {
+  var roster = Roster {}, given: List<Int> = [1]
+  for step in steps.first_items(12) {
+    present = roster.everyone().map(reader => reader.id)
+    var is_new = false
+    match step {
+      :add => {
+        roster.add("new")
+        is_new = true
+      }
+      :choose(id) => roster.choose(id)
+      :remove(id) => {
+        roster.remove(id)
+        is_new = present == [id]
+      }
+      :rename(_) | :learn => roster = json.decode<Roster>(json.encode(roster))
+    }
+
+    expect given.has(roster.current.id) != is_new
+    given.push(roster.current.id)
+  }
+}
