@@ -6,12 +6,17 @@ import ./known { Known }
 pub data Reader { key id: Int, name: Text = "", drill: Drill = Drill() }
 
 // There's always a current reader, so the page works before anyone has been named.
-pub data Roster { current: Reader = Reader { id: 1 }, others: List<Reader> = [] }
+pub data Roster {
+  current: Reader = Reader { id: 1 },
+  others: List<Reader> = [],
+  highest_removed_id: Int = 0,
+}
 
 pub Roster is Json
 
+// Only the reader that the page starts with can be without a name.
 pub fn Reader.label(self) -> Text {
-  if @name.is_empty() { "Reader {@id}" } else { @name }
+  if @name.is_empty() { "Reader 1" } else { @name }
 }
 
 // They're in the order in which they were added.
@@ -31,8 +36,18 @@ pub fn Roster.add(edit self, name: Str) {
 
   claim @current.name == name and @current.drill.known == Known {}
 
-  last_id = @everyone().map(reader => reader.id).max() else 0
-  @others.push(replace(edit @current, Reader { id: last_id + 1, name }))
+  newcomer = Reader { id: @unused_id(), name }
+  @others.push(replace(edit @current, newcomer))
+}
+
+// A removed child's id isn't used again, since a dialog in another tab may still be about her.
+fn Roster.unused_id(self) -> Int {
+  claim result > @highest_removed_id and result > @current.id
+  claim every reader in @others { result > reader.id }
+
+  var highest = max(@highest_removed_id, @current.id)
+  for reader in @others { highest = max(highest, reader.id) }
+  highest + 1
 }
 
 pub fn Roster.choose(edit self, id: Int) {
@@ -54,6 +69,7 @@ pub fn Roster.remove(edit self, id: Int) {
   // No other child's record is lost.
   claim every reader in old (@others + [@current]) { reader.id == id or has_record(self, reader) }
 
+  @highest_removed_id = max(@highest_removed_id, id)
   @others.retain(reader => reader.id != id)
-  if @current.id == id { @current = @others.pop() else Reader { id: 1 } }
+  if @current.id == id { @current = @others.pop() else Reader { id: @unused_id() } }
 }

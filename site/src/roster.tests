@@ -11,7 +11,7 @@ test "each child keeps her own name and words, whatever is done to the others" (
     match step {
       :add => {
         roster.add("new {i}")
-        current = model[model.size - 1].id + 1
+        current = roster.current.id
         model.push(Child { id: current, name: "new {i}" })
       }
       :choose(id) => {
@@ -27,7 +27,7 @@ test "each child keeps her own name and words, whatever is done to the others" (
       :remove(id) => {
         roster.remove(id)
         model.retain(child => child.id != id)
-        if model.is_empty() { model.push(Child { id: 1 }) }
+        if model.is_empty() { model.push(Child { id: roster.current.id }) }
 
         // Any of those who are left may take her place.
         if current == id { current = roster.current.id }
