@@ -1,6 +1,6 @@
 import json
-import test_tabs { BrowserTab }
-import ./helpers { next, open_shop_pip }
+import test_tabs { BrowserTab, css }
+import ./helpers { next, open_shop_pip, open_step }
 
 with test_tabs
 
@@ -21,4 +21,31 @@ test "Back, in a tab that missed a change of reader, doesn't give one child's re
   save_unheard(tab, roster)
   tab.click("Back")
   expect stored_roster(tab).current.drill.known == Known {}
+}
+
+test "a press in a tab that has fallen behind changes no record, and the tab catches up" {
+  (step, control) = each(
+    ("Read", "Sh in shop"),
+    ("Read", "Next"),
+    ("Read", "Skip"),
+    ("Read", "Back"),
+    ("Sounds", "p as in pig"),
+    ("Sounds", "the"),
+    ("Take home", "Start a new session"),
+  )
+  tab = open_shop_pip()
+  next(tab)
+  open_step(tab, step)
+
+  var roster = stored_roster(tab), rng = random.new(1)
+  is_another_child = each(true, false)
+  if is_another_child { roster.add("Omar") }
+  roster.current.drill.set_known(Known { sounds: [:s, :a, :t, :p] }, edit rng)
+  roster.current.drill.resume(roster.everyone()[0].drill.session.day else panic("no day"), edit rng)
+  save_unheard(tab, roster)
+
+  tab.click(control)
+  expect stored_roster(tab) == roster
+  open_step(tab, "Read")
+  expect tab.count(css(".word[aria-label=Pat]")) == 1 and tab.is_disabled("Back")
 }
