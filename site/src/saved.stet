@@ -73,9 +73,13 @@ pub fn go_back() {
   if @history.undo(edit earlier) { change_drill((drill, _) => drill = copy earlier) }
 }
 
+// A tab may have missed another's save, and a press was meant for what's on this one's screen. So
+// if that's out of date, the press only brings it up to date.
 fn change_drill(change: pure fn(edit Drill, edit Rng)) {
+  shown = copy @reader
   seed = Random.below(1_000_000_000)
   @slot.change(roster => {
+    if roster.current != shown { return }
     var rng = random.new(seed)
     change(edit roster.current.drill, edit rng)
   })
