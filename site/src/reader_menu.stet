@@ -18,7 +18,10 @@ pub view ReaderMenu() {
       <Icon name={icons.chevron_down}/>
     }
     for reader in saved.readers {
-      <menus.RadioItem checked={reader.id == saved.reader.id} on.click={choose(reader.id)}>
+      <menus.RadioItem
+        checked={reader.id == saved.reader.id}
+        on.click={saved.choose_reader(reader.id)}
+      >
         {reader.label()}
       </menus.RadioItem>
     }
@@ -36,10 +39,6 @@ pub view ReaderMenu() {
   }
 }
 
-fn choose(id: Int) {
-  if id != saved.reader.id { saved.change_roster(roster => roster.choose(id)) }
-}
-
 action ask_to_remove(id: Int, label: Text) {
   skip if running
 
@@ -50,7 +49,7 @@ action ask_to_remove(id: Int, label: Text) {
     accept: "Remove",
     is_destructive: true,
   ) {
-    saved.change_roster(roster => roster.remove(id))
+    saved.remove_reader(id)
     steps.show(:sounds)
   }
 }
@@ -82,9 +81,9 @@ view NameDialog(purpose: Naming, on.close) {
 
 fn save_name(purpose: Naming, name: Str) {
   match purpose {
-    :rename(id, _) => saved.change_roster(roster => roster.rename(id, name))
+    :rename(id, _) => saved.rename_reader(id, name)
     :new_reader => {
-      saved.change_roster(roster => roster.add(name))
+      saved.add_reader(name)
       steps.show(:sounds)
     }
   }

@@ -6,13 +6,25 @@ import ./known { Known }
 pub data Reader { key id: Int, name: Text = "", drill: Drill = Drill() }
 
 // There's always a current reader, so the page works before anyone has been named.
-pub data Roster {
-  current: Reader = Reader { id: 1 },
-  others: List<Reader> = [],
+pub type Roster {
+  pub readonly current: Reader = Reader { id: 1 },
+  pub readonly others: List<Reader> = [],
   highest_removed_id: Int = 0,
+}
+  // No other way of changing the roster loses a child's drill, including one that's added later.
+  claim every pub method except [remove, change_drill] {
+    every reader in old (@others + [@current]) { has_drill_of(self, reader) }
+  }
+
+spec fn has_drill_of(roster: Roster, reader: Reader) -> Bool {
+  any kept in roster.others + [roster.current] {
+    kept.id == reader.id and identical(kept.drill, reader.drill)
+  }
 }
 
 pub Roster is Json
+
+pub fn Roster.new() -> Roster { Roster {} }
 
 // Only the reader that the page starts with can be without a name.
 pub fn Reader.label(self) -> Text {
@@ -59,6 +71,14 @@ pub fn Roster.choose(edit self, id: Int) {
   @others.push(replace(edit @current, chosen))
 }
 
+// A tab may have missed another's save, and a press was meant for the reader that it has `shown`.
+pub fn Roster.change_drill(edit self, shown: Reader, change: pure fn(edit Drill)) {
+  claim identical(@others, old @others) and @current.id == old @current.id
+  claim if old @current != shown { identical(self, old self) }
+
+  if @current == shown { change(edit @current.drill) }
+}
+
 // This and `remove` go by id, since another tab may choose another reader while a dialog is open.
 pub fn Roster.rename(edit self, id: Int, name: Str) {
   if @current.id == id { @current.name = name }
@@ -68,6 +88,9 @@ pub fn Roster.rename(edit self, id: Int, name: Str) {
 pub fn Roster.remove(edit self, id: Int) {
   // No other child's record is lost.
   claim every reader in old (@others + [@current]) { reader.id == id or has_record(self, reader) }
+
+  // Hers is erased, and her id is never given out again.
+  claim @current.id != id and @others.all(reader => reader.id != id) and @highest_removed_id >= id
 
   @highest_removed_id = max(@highest_removed_id, id)
   @others.retain(reader => reader.id != id)

@@ -13,7 +13,7 @@ import ./vocabulary { Vocabulary }
 // The earlier states of the drill, for the Back button.
 var history = undo.History<Drill>.new(max_steps: 50)
 
-live slot = storage.slot("readers", Roster {}, on.outside_change: @history.clear())
+live slot = storage.slot("readers", Roster(), on.outside_change: @history.clear())
 
 pub live reader = @slot.value.current
 pub live readers = @slot.value.everyone()
@@ -22,7 +22,17 @@ pub live readable = Vocabulary(@taught)
 pub live is_unreadable = @slot.is_unreadable
 pub live can_go_back = @history.can_undo()
 
-pub fn change_roster(change: pure fn(edit Roster)) {
+pub fn add_reader(name: Text) { change_roster(roster => roster.add(name)) }
+
+pub fn choose_reader(id: Int) {
+  if id != @reader.id { change_roster(roster => roster.choose(id)) }
+}
+
+pub fn rename_reader(id: Int, name: Text) { change_roster(roster => roster.rename(id, name)) }
+
+pub fn remove_reader(id: Int) { change_roster(roster => roster.remove(id)) }
+
+fn change_roster(change: pure fn(edit Roster)) {
   // Going back would otherwise give one child's drill to another.
   @history.clear()
   @slot.change(roster => change(edit roster))
@@ -73,16 +83,14 @@ pub fn go_back() {
   if @history.undo(edit earlier) { change_drill((drill, _) => drill = copy earlier) }
 }
 
-// A tab may have missed another's save, and a press was meant for what's on this one's screen. So
-// if that's out of date, the press only brings it up to date.
+// In a tab that has fallen behind, this only brings the screen up to date.
 fn change_drill(change: pure fn(edit Drill, edit Rng)) {
   shown = copy @reader
   seed = Random.below(1_000_000_000)
-  @slot.change(roster => {
-    if roster.current != shown { return }
+  @slot.change(roster => roster.change_drill(shown, drill => {
     var rng = random.new(seed)
-    change(edit roster.current.drill, edit rng)
-  })
+    change(edit drill, edit rng)
+  }))
 }
 
 fn local_day() -> time.Date {

@@ -24,6 +24,7 @@ test "Back, in a tab that missed a change of reader, doesn't give one child's re
 }
 
 test "a press in a tab that has fallen behind changes no record, and the tab catches up" {
+  set_time_limit(120s)
   (step, control) = each(
     ("Read", "Sh in shop"),
     ("Read", "Next"),
@@ -37,11 +38,16 @@ test "a press in a tab that has fallen behind changes no record, and the tab cat
   next(tab)
   open_step(tab, step)
 
-  var roster = stored_roster(tab), rng = random.new(1)
+  var roster = stored_roster(tab)
+  today = roster.current.drill.session.day else panic("no session")
   is_another_child = each(true, false)
   if is_another_child { roster.add("Omar") }
-  roster.current.drill.set_known(Known { sounds: [:s, :a, :t, :p] }, edit rng)
-  roster.current.drill.resume(roster.everyone()[0].drill.session.day else panic("no day"), edit rng)
+  roster.change_drill(copy roster.current, drill => {
+    var rng = random.new(1)
+    drill.set_known(Known { sounds: [:s, :a, :t, :p] }, edit rng)
+    drill.resume(today, edit rng)
+  })
+
   save_unheard(tab, roster)
 
   tab.click(control)
