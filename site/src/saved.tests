@@ -55,3 +55,17 @@ test "a press in a tab that has fallen behind changes no record, and the tab cat
   open_step(tab, "Read")
   expect tab.count(css(".word[aria-label=Pat]")) == 1 and tab.is_disabled("Back")
 }
+
+test "one child's unreadable card erases nobody's record" {
+  tab = open_shop_pip()
+  var roster = stored_roster(tab)
+  roster.add("Omar")
+  damaged = json.encode(roster).replace(`["sh","o","p"]`, `["s","h","o","p"]`)
+  expect damaged != json.encode(roster)
+  tab.store(:local, "readers", damaged)
+  tab.reload()
+  open_step(tab, "Sounds")
+  tab.click("s as in sun")
+  expect stored_roster(tab).everyone().map(reader => (reader.name, reader.drill.known.sounds))
+    == [("", [:p, :i, :o, :sh]), ("Omar", [:s])]
+}
