@@ -69,3 +69,61 @@ test "one child's unreadable card erases nobody's record" {
   expect stored_roster(tab).everyone().map(reader => (reader.name, reader.drill.known.sounds))
     == [("", [:p, :i, :o, :sh]), ("Omar", [:s])]
 }
+
+// Three children are each partway through a session, with a sentence on the screen.
+fn busy_roster(today: time.Date) -> Roster {
+  var roster = Roster()
+  for name in ["Ada", "Omar", "Zoë"] {
+    roster.add(name)
+    roster.change_drill(copy roster.current, drill => {
+      var rng = random.new(name.size)
+      drill.set_known(Known { sounds: [:s, :a, :t, :p], names: [name] }, edit rng)
+      drill.resume(today, edit rng)
+      drill.advance(edit rng)
+    })
+  }
+
+  roster.remove(1)
+  roster
+}
+
+// The path of every value in `tree`.
+fn paths_in(tree: json.Tree, path: [Text]) -> List<List<Text>> {
+  var paths: List<List<Text>> = [path.list()]
+  match tree {
+    :list(items) => for i, item in items { paths.append(paths_in(item, path + ["{i}"])) }
+    :object(fields) => for i, name in fields.names {
+      paths.append(paths_in(fields.values[i], path + [name]))
+    }
+    else => {}
+  }
+
+  paths
+}
+
+test "damage anywhere in a child's drill costs no other child, and in a card costs only cards" {
+  set_time_limit(120s)
+  tab = open_shop_pip()
+  whole = busy_roster(stored_roster(tab).current.drill.session.day else panic("no session"))
+  tree = json.parse(json.encode(whole)).tree()
+  (place, id) = each((["current"].list(), 4), (["others", "1"].list(), 3))
+  for path in paths_in(tree, []) {
+    if not path.starts_with(place.map(step => Text(step)) + ["drill"]) { continue }
+    var damaged = copy tree
+    expect damaged.put_at(path.map(step => step[..]), json.parse("0.5").tree())
+    tab.store(:local, "readers", damaged.json())
+
+    // The page saves all that it was able to read.
+    tab.click(css("#readers"))
+    tab.click(css("[role^=menuitem]", text: "Ada"))
+    kept = stored_roster(tab).everyone()
+    expect kept.map(reader => reader.name) == ["Ada", "Omar", "Zoë"]
+    for i, reader in whole.everyone() {
+      if reader.id != id { expect kept[i] == reader }
+      if path.has("cards") {
+        (was, now) = (reader.drill, kept[i].drill)
+        expect (now.known, now.progress, now.session) == (was.known, was.progress, was.session)
+      }
+    }
+  }
+}
