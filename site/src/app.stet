@@ -44,6 +44,10 @@ view Page() {
         <p class="alert warning" role="alert">
           "What this browser had saved couldn't be read, so the page has started afresh."
         </p>
+      } else if saved.reader.has_lost_her_drill() {
+        <p class="alert warning" role="alert">
+          "What was saved for {saved.reader.label()} couldn't be read, so this reader has started afresh."
+        </p>
       }
       <tabs.Panel id="steps">
         match steps.current {

@@ -73,7 +73,7 @@ test "a saved sentence that needs an untaught sound is never shown" {
   saved_text = tab.stored(:local, "readers") else panic("nothing was saved")
   tab.store(:local, "readers", saved_text.replace(`"o","sh"]`, `"o"]`))
   tab.reload()
-  expect tab.count(css(".stage")) == 0
+  expect tab.count(css(".stage")) == 0 and tab.is_visible("Choose sounds")
 }
 
 test "a saved word that splits a team is never shown, though its letters are all taught" {
@@ -83,10 +83,12 @@ test "a saved word that splits a team is never shown, though its letters are all
   open_step(tab, "Read")
   saved_text = tab.stored(:local, "readers") else panic("nothing was saved")
   (before, some(after)) = saved_text.cut_text(`{"sounded":{"sounds":[`) else panic("no word")
-  for (put_in, cards) in [(`"sh","o",`, 1), (`"s","h","o",`, 0)] {
+  first_word = tab.name_of(css(".stage .word:first-child")).lower_ascii()
+  for (put_in, is_kept) in [(`"sh","o",`, true), (`"s","h","o",`, false)] {
     tab.store(:local, "readers", before + `{"sounded":{"sounds":[` + put_in + after)
     tab.reload()
-    expect tab.count(css(".stage")) == cards and tab.count(css(".alert")) == 1 - cards
+    expect heading(tab) == "Sentence 1 of 8" and tab.count(css(".alert")) == 0
+    expect parts(tab).join("").lower_ascii().starts_with("sho{first_word}") == is_kept
   }
 }
 

@@ -102,7 +102,12 @@ fn is_worth_keeping(card: Card, known: Known) -> Bool {
 
 // Goes on with today's session, or starts one if the last was on another day.
 pub fn Drill.resume(edit self, today: time.Date, edit rng: Rng) {
-  if @session.day != today { @start_session(today, edit rng) }
+  if @session.day != today { @start_session(today, edit rng) } else { @deal(edit rng) }
+}
+
+// A session has no cards partway through if its saved ones couldn't be read.
+pub fn Drill.needs_resuming(self, today: time.Date) -> Bool {
+  @session.day != today or (@cards.is_empty() and not @session.is_complete())
 }
 
 pub fn Drill.start_session(edit self, today: time.Date, edit rng: Rng) {

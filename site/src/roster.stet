@@ -3,7 +3,13 @@ import json { Json }
 import ./drill { Drill }
 import ./known { Known }
 
-pub data Reader { key id: Int, name: Text = "", drill: Drill = Drill() }
+pub data Reader {
+  key id: Int,
+  name: Text = "",
+  drill: Drill = Drill(),
+  // If her saved drill couldn't be read, this is its JSON, from which it could yet be restored.
+  unreadable_drill: Text? = none,
+}
 
 // There's always a current reader, so the page works before anyone has been named.
 pub type Roster {
@@ -29,6 +35,11 @@ pub fn Roster.new() -> Roster { Roster {} }
 // Only the reader that the page starts with can be without a name.
 pub fn Reader.label(self) -> Text {
   if @name.is_empty() { "Reader 1" } else { @name }
+}
+
+// This lasts until something is ticked for her again.
+pub fn Reader.has_lost_her_drill(self) -> Bool {
+  @unreadable_drill is not none and @drill.known == Known {}
 }
 
 // They're in the order in which they were added.

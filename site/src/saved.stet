@@ -7,13 +7,15 @@ import extra/undo
 import ./card { Tap }
 import ./drill { Drill }
 import ./known { Known }
+import ./recovery { read_roster }
 import ./roster { Roster }
 import ./vocabulary { Vocabulary }
 
 // The earlier states of the drill, for the Back button.
 var history = undo.History<Drill>.new(max_steps: 50)
 
-live slot = storage.slot("readers", Roster(), on.outside_change: @history.clear())
+live slot =
+  storage.slot("readers", Roster(), from_text: read_roster, on.outside_change: @history.clear())
 
 pub live reader = @slot.value.current
 pub live readers = @slot.value.everyone()
@@ -55,8 +57,8 @@ pub fn resume() {
   if @is_unreadable { return }
 
   today = local_day()
-  if @reader.drill.session.day == today { return }
-  @history.clear()
+  if @reader.drill.session.day != today { @history.clear() }
+  if not @reader.drill.needs_resuming(today) { return }
   change_drill((drill, rng) => drill.resume(today, edit rng))
 }
 

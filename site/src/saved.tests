@@ -127,3 +127,23 @@ test "damage anywhere in a child's drill costs no other child, and in a card cos
     }
   }
 }
+
+test "a child whose own drill can't be read is told apart, and its text is kept" {
+  tab = open_shop_pip()
+  var roster = stored_roster(tab)
+  roster.rename(1, "Ada")
+  drill = json.encode(roster.current.drill).replace(`"o","sh"]`, `"o","ew"]`)
+  roster.add("Omar")
+  tab.store(:local, "readers", json.encode(roster).replace(`"o","sh"]`, `"o","ew"]`))
+  tab.reload()
+  expect tab.count(css(".alert")) == 0
+
+  tab.click(css("#readers"))
+  tab.click(css("[role^=menuitem]", text: "Ada"))
+  tab.reload()
+  expect tab.texts(css(".alert"))
+    == ["What was saved for Ada couldn't be read, so this reader has started afresh."]
+  open_step(tab, "Sounds")
+  tab.click("s as in sun")
+  expect tab.count(css(".alert")) == 0 and stored_roster(tab).current.unreadable_drill == drill
+}

@@ -1,0 +1,33 @@
+// Reads the saved roster, and keeps all that it can of one that's damaged, or that a later or
+// stricter release can't accept.
+import json { Tree }
+import ./drill { Drill }
+import ./roster { Roster }
+
+// Returns none if the damage is outside the children's drills.
+pub fn read_roster(text: Str) -> Roster? {
+  if json.try_decode<Roster>(text) is some(whole) { return whole }
+
+  var tree = json.parse(text).tree() catch _ { return none }
+  _ = tree.edit_at(["current"], reader => mend(edit reader))
+  for i in 0..(tree.list_at("others")?.size else 0) {
+    _ = tree.edit_at(["others", "{i}"], reader => mend(edit reader))
+  }
+
+  json.try_decode<Roster>(tree.json())
+}
+
+// Cards are only what was about to be read, so they go first. If that isn't enough, her drill is
+// put by.
+fn mend(edit reader: Tree) {
+  text = reader.get("drill")?.json() else return
+  if is_drill(text) { return }
+
+  _ = reader.remove_at(["drill", "cards"])
+  if reader.get("drill") is some(rest) and is_drill(rest.json()) { return }
+
+  _ = reader.remove("drill")
+  _ = reader.put("unreadable_drill", :text(text))
+}
+
+fn is_drill(text: Str) -> Bool { json.try_decode<Drill>(text) is not none }
