@@ -127,6 +127,18 @@ test "a chain that had stopped goes on, once a newly ticked sound makes a word f
   expect tab.texts(css(".links li"))[4..].sorted() == ["hip", "hop"]
 }
 
+test "a chain goes another way, once a sound that one of its later words needs is unticked" {
+  tab = open_shop_pip()
+  tab.click("Sh in shop")
+  next(tab, times: each(1, 2, 3))  // The chain is "shop", "ship" and "pip".
+  open_step(tab, "Sounds")
+  tab.click("i as in insect")
+  open_step(tab, "Read")
+  expect heading(tab) == "Word chain for sh as in ship" and parts(tab) == ["sh", "o", "p"]
+  next(tab)
+  expect tab.texts(css(".links li")) == ["shop", "pop"]
+}
+
 test "a reload keeps the place and the taps" {
   tab = open_shop_pip()
   tab.click("Sh in shop")
