@@ -88,6 +88,13 @@ pub fn Drill.new() -> Drill { Drill {} }
 pub fn Drill.set_known(edit self, known: Known, edit rng: Rng) {
   claim @known == known and chains_go_on(@cards, known)
 
+  // A stumble keeps its chain for as long as she can sound out the word that it was in.
+  claim every card in old @cards {
+    if card.exercise is :chain(links) and known.can_read(:sounded(links.words[0])) {
+      has_chain_for(@cards, Trouble { word: links.words[0], sound: links.trouble })
+    }
+  }
+
   if @cards.first() is some(showing) and not is_worth_keeping(showing, known) { @set_card_aside() }
   @cards.retain(card => card.exercise.is_readable(known))
   @known = known
