@@ -70,6 +70,18 @@ pub fn Card.has_more_steps(self) -> Bool {
   @exercise is :chain(chain) and @step + 1 < chain.words.size
 }
 
+// What's left of the card for a child who knows only `known`. A chain that loses the word that's
+// being read goes back to the last one that it keeps, which is read afresh.
+pub fn Card.readable_part(self, known: Known) -> Card? {
+  if @exercise.is_readable(known) { return self }
+
+  :chain(links) = @exercise else return none
+  part = try links.readable_part(known)
+  last = part.words.size - 1
+  if @step <= last { return Card { ..self, exercise: :chain(part) } }
+  Card { exercise: :chain(part), taps: @taps.filter(tap => tap.position < last), step: last }
+}
+
 pub fn Card.tapped_places(self, position: Int) -> List<Int> {
   @taps.filter(tap => tap.position == position).map(tap => tap.place)
 }

@@ -2,6 +2,7 @@
 import json { Json }
 import random { Rng }
 import ./change { change_between, is_one_sound_apart }
+import ./known { Known }
 import ./sounds { Sound }
 import ./speech { is_heard_one_apart, spoken }
 import ./word { Spelling }
@@ -80,6 +81,19 @@ pub fn Chain.continued(self, pool: [Spelling], edit rng: Rng) -> Chain {
   claim is_finished(result.words, @trouble, pool)
 
   Chain { trouble: @trouble, words: best_walk(@words, @trouble, pool, edit rng) }
+}
+
+// The chain as far as she can sound it out, if she can even begin it.
+pub fn Chain.readable_part(self, known: Known) -> Chain? {
+  claim (result is not none) == known.can_read(:sounded(@words[0]))
+  claim if result is some(part) {
+    part.trouble == @trouble
+      and @words.starts_with(part.words)
+      and every word in part.words { known.can_read(:sounded(word)) }
+  }
+
+  end = @words.find_where(word => not known.can_read(:sounded(word))) else @words.size
+  if end == 0 { none } else { Chain { trouble: @trouble, words: @words[..end].list() } }
 }
 
 // Tries several ways through, and keeps the best.

@@ -95,16 +95,20 @@ pub fn Drill.set_known(edit self, known: Known, edit rng: Rng) {
     }
   }
 
-  if @cards.first() is some(showing) and not is_worth_keeping(showing, known) { @set_card_aside() }
-  @cards.retain(card => card.exercise.is_readable(known))
+  kept = @cards.filter_map(card => worth_keeping(card, known))
+  if @cards.first() is some(showing) and worth_keeping(showing, known)?.step != showing.step {
+    @set_card_aside()
+  }
+
+  @cards = kept
   @known = known
   @continue_chains(edit rng)
   @deal(edit rng)
 }
 
-fn is_worth_keeping(card: Card, known: Known) -> Bool {
+fn worth_keeping(card: Card, known: Known) -> Card? {
   is_untouched_sentence = card.exercise is :sentence(_) and card.taps.is_empty()
-  card.exercise.is_readable(known) and not is_untouched_sentence
+  if is_untouched_sentence { none } else { card.readable_part(known) }
 }
 
 // Goes on with today's session, or starts one if the last was on another day.

@@ -159,6 +159,19 @@ test "a drill that the first release saved is read, and written the same way" {
   expect showing(drill) == ["shop", "ship", "Pip"] and json.encode(drill) == saved_drill
 }
 
+test "a chain that's cut keeps its place and its taps if it can, and counts each tap once" {
+  var rng = random.new(1)
+  var drill = json.decode<Drill>(saved_drill.replace(`"p","i","p"`, `"h","i","p"`))
+  drill.set_known(Known { sounds: [:p, :i, :o, :sh] }, edit rng)
+  expect showing(drill)[..3] == ["shop", "ship", "pip"] and drill.session.words_misread == 1
+  expect drill.cards[0].step == 1 and drill.cards[0].taps == [Tap { position: 1, place: 1 }]
+
+  drill.set_known(Known { sounds: [:p, :o, :sh] }, edit rng)
+  expect showing(drill) == ["shop", "pop"] and drill.session.words_misread == 2
+  expect drill.cards[0].step == 0 and drill.cards[0].taps == []
+  expect drill.progress.shaky_sounds() == [:i, :sh]
+}
+
 test "a saved chain that breaks a rule is refused" {
   third_word = each(
     `["sh","i","p","t"]`,  // She hasn't been taught t.
