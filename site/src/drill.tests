@@ -186,6 +186,13 @@ test "a saved chain that isn't about its trouble is refused" {
   expect json.try_decode<Drill>(saved_drill.replace(`"trouble":"sh"`, `"trouble":"o"`)) is none
 }
 
+test "a saved chain whose place is past its end is refused" {
+  for (step, is_read) in [(2, true), (3, false)] {
+    text = saved_drill.replace(`"step":1`, `"step":` + "{step}")
+    expect (json.try_decode<Drill>(text) is not none) == is_read
+  }
+}
+
 test "a saved card of any kind is read back only if its words are well divided" {
   var rng = random.new(1)
   ship = Spelling.parse("sh.i.p") else panic("not a word")
