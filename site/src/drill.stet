@@ -41,6 +41,10 @@ pub type Drill {
   // Nor one that splits a team. A saved word doesn't come through `Spelling.of`, and is checked
   // only by this.
   claim every card in @cards { card.exercise.keeps_teams_whole() }
+  // A chain is always at one of its words.
+  claim every card in @cards {
+    if card.exercise is :chain(links) { card.step < links.words.size }
+  }
   // No chain stops while a word would fit. This isn't asked of a saved drill, which could then be
   // made unreadable by adding a word to the bank.
   claim every pub method {
