@@ -32,6 +32,15 @@ test "a session with no stumbles is eight sentences" {
   expect drill.session.words_read == 16 and drill.session.words_misread == 0
 }
 
+test "a child whose few sounds make few sentences still gets all eight" {
+  var rng = random.new(each(1..=5))
+  var drill = drill_knowing([:a, :t, :i, :n, :d, :e, :u, :f], edit rng)
+  for _ in 0..8 {
+    expect drill.cards.size == 1
+    drill.advance(edit rng)
+  }
+}
+
 test "a stumble is followed by a chain from that word, and then by a sentence" {
   var rng = random.new(1), drill = drill_knowing([:s, :a, :t, :p], edit rng)
   tap_the_a_of_pat(edit drill)
