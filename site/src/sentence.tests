@@ -30,6 +30,21 @@ test "there are new sentences at every later point in the course" {
   expect Set.of(sentences(Known { sounds: Sound.all[..taught].list() }, 8)).size == 8
 }
 
+test "a sentence is always found if she has the words for one, however other words are favored" {
+  // Without sight words, the only article is "an", which few words can follow.
+  whole = Vocabulary(each(everything, Known { sounds: Sound.all }))
+  all_words = whole.words()
+  var rng = random.new(1)
+  for _ in 0..150 {
+    known_to_exist = compose(whole, [], edit rng, _ => 1.0) else panic("no sentence")
+    needed = known_to_exist.tokens.map(token => token.word)
+    others = rng.sample(all_words, rng.below(40)).filter(word => word.text()[0] is 'a'..='z')
+    few = whole.only(word => needed.has(word) or others.has(word))
+    found = compose(few, [], edit rng, word => if needed.has(word) { 0.1 } else { 20.0 })
+    expect found is not none
+  }
+}
+
 test "a comes before a consonant, and an before a vowel" {
   texts = sentences(Known { sounds: [:a, :n, :t, :s, :c], sight_words: ["a"] }, 30)
   expect texts.has("An ant sat.") and texts.has("A cat sat.")
