@@ -39,7 +39,7 @@ test "through a session full of stumbles, every part is taught and every link is
         links += 1
       }
 
-      is_cut_short = tab.count(css(".links li")) < 6 and tab.is_visible("Next")
+      is_cut_short = tab.count(css(".links li")) < 6 and tab.texts(css("#next")) == ["Next"]
       expect tab.has_text(css(".caption"), "No other word fits") == is_cut_short
       previous = parts(tab)
     }

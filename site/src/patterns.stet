@@ -86,31 +86,31 @@ pub type Want = role(Role) | word(Text)
 // The place of one word in a sentence, with the punctuation on each side of it.
 pub data Slot { want: Want, before: Text, after: Text }
 
-// Chooses a form for each of the pattern's phrases. Returns none if the pattern can't do without
-// something that isn't available.
-pub fn expand(pattern: Str, available: Set<Want>, edit rng: Rng) -> List<Slot>? {
-  var slots = List<Slot>()
+// Every way to choose a form for each of the pattern's phrases from what's available, in a random
+// order.
+pub fn expand(pattern: Str, available: Set<Want>, edit rng: Rng) -> List<List<Slot>> {
+  var ways: List<List<Slot>> = [[]]
   for token in pattern.words() {
     (before, core, after) = without_punctuation(token)
-    var filled = try expand_token(core, available, edit rng)
-    filled[0].before = before + filled[0].before
-    filled[filled.size - 1].after += after
-    slots.append(filled)
+    var endings = expand_token(core, available, edit rng)
+    if endings.is_empty() { return [] }
+    for edit slots in endings {
+      slots[0].before = before + slots[0].before
+      slots[slots.size - 1].after += after
+    }
+
+    ways = ways.flat_map(start => endings.map(ending => start + ending))
   }
 
-  slots
+  ways
 }
 
-fn expand_token(core: Str, available: Set<Want>, edit rng: Rng) -> List<Slot>? {
+fn expand_token(core: Str, available: Set<Want>, edit rng: Rng) -> List<List<Slot>> {
   name = core.strip_prefix("<")?.strip_suffix(">")
   if name is some(name_given) and Phrase.from_name(name_given) is some(phrase) {
     var forms = phrase.forms.split('|').list()
     rng.shuffle(edit forms)
-    for form in forms {
-      if expand(form, available, edit rng) is some(slots) { return slots }
-    }
-
-    return none
+    return forms.flat_map(form => expand(form, available, edit rng))
   }
 
   want: Want = match name {
@@ -118,7 +118,7 @@ fn expand_token(core: Str, available: Set<Want>, edit rng: Rng) -> List<Slot>? {
     none => :word(core)
   }
 
-  if available.has(want) { [Slot { want, before: "", after: "" }] } else { none }
+  if available.has(want) { [[Slot { want, before: "", after: "" }]] } else { [] }
 }
 
 fn without_punctuation(token: Str) -> (Str, Str, Str) {

@@ -47,9 +47,8 @@ pub fn compose(
 
   var stalest: Sentence? = none, stalest_use = used.size
   for pattern in order {
-    slots = patterns.expand(pattern, available, edit rng) else continue
-    if slots.size > max_words { continue }
-    sentence = fill(slots, vocabulary, edit rng, weight) else continue
+    ways = patterns.expand(pattern, available, edit rng)
+    sentence = fill_first(ways, vocabulary, edit rng, weight) else continue
     last_use = used.find_last(sentence.text()) else return sentence
     if last_use < stalest_use { (stalest, stalest_use) = (sentence, last_use) }
   }
@@ -67,34 +66,82 @@ fn wants_met_by(vocabulary: Vocabulary) -> Set<Want> {
   wants
 }
 
-// Works from the last word to the first, since the choice of "a" or "an" depends on what follows.
-fn fill(
-  slots: [Slot],
+// Fills the first of `ways` that's short enough, and that she has the words for.
+fn fill_first(
+  ways: [List<Slot>],
   vocabulary: Vocabulary,
   edit rng: Rng,
   weight: pure fn(Word) -> F64,
 ) -> Sentence? {
   claim if result is some(sentence) { is_drawn_from(sentence, vocabulary) }
-  claim if result is some(sentence) { sentence.tokens.size == slots.size }
+  claim if result is some(sentence) { sentence.tokens.size <= max_words }
 
-  var tokens = List<Token>(), sticker: Text = plain_stickers[rng.below(plain_stickers.size)]
-  for place, slot in reverse slots {
-    choices = vocabulary.entries.filter(entry => suits(entry, slot.want, tokens))
-    entry = choices[try rng.weighted(choices.map(choice => weight(choice.word)))]
-    is_capital = place == 0 or not slot.before.is_empty()
-    tokens.insert(0, Token { word: entry.word, before: slot.before, after: slot.after, is_capital })
-    if not entry.picture.is_empty() { sticker = entry.picture }
+  for slots in ways {
+    if slots.size > max_words or has_article_with_no_word(slots, vocabulary) { continue }
+    entries = choose(slots, [], vocabulary, edit rng, weight) else continue
+    return written(slots, entries, edit rng)
   }
 
+  none
+}
+
+// `choose` would find this out too, but only after trying every way to end the sentence.
+fn has_article_with_no_word(slots: [Slot], vocabulary: Vocabulary) -> Bool {
+  articles = vocabulary.entries.filter(entry => entry.role == :article)
+  any place in 1..slots.size {
+    slots[place - 1].want == :role(:article)
+      and not vocabulary.entries.any(
+        next => suits(next, slots[place].want, [])
+          and articles.any(article => article_suits(article.word, next.word))
+      )
+  }
+}
+
+// Puts an entry for each slot ahead of those `following`, and tries another if one leads nowhere.
+// It works from the last word to the first, since the choice of "a" or "an" depends on what
+// follows.
+fn choose(
+  slots: [Slot],
+  following: [Entry],
+  vocabulary: Vocabulary,
+  edit rng: Rng,
+  weight: pure fn(Word) -> F64,
+) -> List<Entry>? {
+  claim if result is some(chosen) {
+    chosen.size == slots.size + following.size
+      and every entry in chosen { vocabulary.entries.has(entry) or following.has(entry) }
+  }
+
+  slot = slots.last() else return following.list()
+  earlier = slots[..slots.size - 1]
+  var choices = vocabulary.entries.filter(entry => suits(entry, slot.want, following))
+  while rng.weighted(choices.map(choice => weight(choice.word))) is some(place) {
+    chosen = [choices.swap_remove(place)] + following
+    if choose(earlier, chosen, vocabulary, edit rng, weight) is some(all) { return all }
+  }
+
+  none
+}
+
+fn written(slots: [Slot], entries: [Entry], edit rng: Rng) -> Sentence {
+  var tokens = List<Token>()
+  for place, entry in entries {
+    (before, after) = (slots[place].before, slots[place].after)
+    is_capital = place == 0 or not before.is_empty()
+    tokens.push(Token { word: entry.word, before, after, is_capital })
+  }
+
+  sticker = entries.first_where(entry => not entry.picture.is_empty())?.picture
+    else plain_stickers[rng.below(plain_stickers.size)]
   Sentence { tokens, sticker }
 }
 
-fn suits(entry: Entry, want: Want, following: [Token]) -> Bool {
+fn suits(entry: Entry, want: Want, following: [Entry]) -> Bool {
   match want {
     :word(text) => entry.role is :helper | :article and entry.word.text() == text
     :role(role) if role != entry.role => false
     :role(:article) => following.first() is some(next) and article_suits(entry.word, next.word)
-    :role(_) => following.all(token => token.word != entry.word)
+    :role(_) => following.all(later => later.word != entry.word)
   }
 }
 

@@ -89,8 +89,8 @@ test "every pattern can be filled from the bank" {
   available = wants_met_by(vocabulary)
   var rng = random.new(3)
   for pattern in patterns.all {
-    slots = patterns.expand(pattern, available, edit rng) else panic("can't expand {pattern}")
-    expect fill(slots, vocabulary, edit rng, _ => 1.0) is not none
+    ways = patterns.expand(pattern, available, edit rng)
+    expect fill_first(ways, vocabulary, edit rng, _ => 1.0) is not none
   }
 }
 
