@@ -25,3 +25,10 @@ test "typed names get a capital and keep their other letters" {
   known.set_names(["zoë; McKay", "Ann-Marie", "Zoë"])
   expect known.names == ["Zoë", "McKay", "Ann-Marie"]
 }
+
+test "a pasted word isn't cut into pieces that she doesn't know" {
+  var known = Known {}
+  known.set_names(["Noe\u{308}l", "प्रिया", "O‘Neil"])
+  expect known.names == ["Noe\u{308}l", "प्रिया", "O'Neil"]
+  expect typed_sight_words("be\u{ad}cause don‘t") == ["because", "don't"]
+}
