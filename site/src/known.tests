@@ -32,3 +32,15 @@ test "a pasted word isn't cut into pieces that she doesn't know" {
   expect known.names == ["Noe\u{308}l", "प्रिया", "O'Neil"]
   expect typed_sight_words("be\u{ad}cause don‘t") == ["because", "don't"]
 }
+
+test "no accent, vowel sign or invisible hyphen or joiner ever parts a word" {
+  for code in 0xa0..0x2100 {
+    inside = Char.of(code) else continue
+    if unicode.mark_category(inside) is none and code is not 0xad | 0x200c | 0x200d | 0x2060 {
+      continue
+    }
+
+    is_dropped = code is 0xad | 0x2060
+    expect words_in("ab{inside}cd, ef") == [if is_dropped { "abcd" } else { "ab{inside}cd" }, "ef"]
+  }
+}
