@@ -84,9 +84,11 @@ const joiners = ascii_set("'-")
 
 // A word is a run of letters, which may have an apostrophe or a hyphen inside it.
 fn words_in(typed: Str) -> List<Text> {
-  var spaced = ""
-  for letter in typed.replace("’", "'").chars {
-    spaced.push_char(if unicode.is_letter(letter) or letter is '\'' | '-' { letter } else { ' ' })
+  var spaced = "", is_letter = false
+  for character in typed.replace("’", "'").replace("‘", "'").chars {
+    if character is '\u{ad}' | '\u{2060}' { continue }  // These only say where a line may break.
+    is_letter = unicode.is_letter(character) or (is_letter and adds_to_a_letter(character))
+    spaced.push_char(if is_letter or character is '\'' | '-' { character } else { ' ' })
   }
 
   var words = List<Text>()
@@ -96,4 +98,9 @@ fn words_in(typed: Str) -> List<Text> {
   }
 
   words
+}
+
+// An accent or a vowel sign may be a character of its own, and some scripts have invisible joiners.
+fn adds_to_a_letter(character: Char) -> Bool {
+  unicode.mark_category(character) is not none or character is '\u{200c}' | '\u{200d}'
 }

@@ -10,7 +10,7 @@ test "ticking a sound twice keeps it once, and unticking leaves the others" {
 test "typed sight words are tidied" {
   expect typed_sight_words("Said, WAS") == ["said", "was"]
   expect typed_sight_words("i i’m 'Don't!'") == ["I", "I'm", "don't"]
-  expect typed_sight_words("42 - ?") == []
+  expect typed_sight_words("42 - ? ❤\u{fe0f}") == []
 }
 
 test "typing a common word ticks it, and replacing the other words leaves the ticks" {
