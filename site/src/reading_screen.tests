@@ -187,3 +187,14 @@ test "a page that was left open starts a new session only if the day has changed
     expect heading(tab) == expected
   }
 }
+
+test "a page that stayed in view overnight doesn't lose the new day's reading" {
+  tab = open_shop_pip()
+  next(tab, times: 2)
+  wait(24h)
+  next(tab, times: 3)
+  before = heading(tab)
+  open_step(tab, "Sounds")
+  open_step(tab, "Read")
+  expect heading(tab) == before
+}
