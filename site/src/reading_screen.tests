@@ -198,3 +198,19 @@ test "a page that stayed in view overnight doesn't lose the new day's reading" {
   open_step(tab, "Read")
   expect heading(tab) == before
 }
+
+test "no press on a later day goes on with the old session, and its taps aren't lost" {
+  (control, is_in_chain) = (each("#next", ".controls .ghost:nth-child(2)"), each(false, true))
+  tab = open_shop_pip()
+  next(tab)
+  if is_in_chain {
+    tab.click("o in shop")
+    next(tab)
+  }
+
+  wait(24h)
+  tab.click(css(".word:first-child .part:first-child"))
+  tab.click(css(control))
+  expect heading(tab) == "Warm-up: shaky words from before" and parts(tab) == ["sh", "o", "p"]
+  expect tab.count(css(".earned")) == 0 and tab.is_disabled("Back")
+}
