@@ -70,14 +70,16 @@ pub fn start_session() {
 
 pub fn toggle(tap: Tap) { change_drill((drill, _) => drill.toggle(tap)) }
 
-pub fn advance() {
-  @history.record(@reader.drill)
-  change_drill((drill, rng) => drill.advance(edit rng))
-}
+pub fn advance() { move_on((drill, rng) => drill.advance(edit rng)) }
 
-pub fn skip() {
+pub fn skip() { move_on((drill, rng) => drill.skip(edit rng)) }
+
+// A page that has stayed in view overnight still shows the last session's card.
+fn move_on(change: pure fn(edit Drill, edit Rng)) {
+  if @reader.drill.session.day != local_day() { return resume() }
+
   @history.record(@reader.drill)
-  change_drill((drill, rng) => drill.skip(edit rng))
+  change_drill(change)
 }
 
 pub fn go_back() {
