@@ -1,6 +1,8 @@
 // These tests use the whole page, as a volunteer would over a session.
+import json
 import test_tabs { BrowserTab, css, open_tab }
 import ./helpers { heading, next, open_shop_pip, open_step, parts }
+import ./sounds
 
 with test_tabs
 
@@ -112,4 +114,27 @@ test "the reading goes on when the browser can't save" {
 test "clicking at random breaks nothing" {
   set_time_limit(120s)
   open_shop_pip().run_random_steps(150)
+}
+
+// Shows `exercise`, which is in JSON, on a phone, to a child who knows every sound.
+fn open_on_phone(width: Int, exercise: Str) -> BrowserTab {
+  tab = open_tab("/")
+  tab.resize(width, 740)
+  tab.store(
+    :local,
+    "readers",
+    json.fill(
+      `{"current": {"id": 1, "drill": {"known": {"sounds": ?}, "session": {"day": "2027-03-01"}, "cards": [{"exercise": ?}]}}}`,
+      sounds.Sound.all.list(),
+      json.parse(exercise).tree(),
+    ),
+  )
+  open_step(tab, "Read")
+  tab
+}
+
+test "a chain from chipmunks fits a phone" {
+  chipmunks = `{"sounds": ["ch", "i", "p", "m", "u", "nk", "s"], "is_name": false}`
+  tab = open_on_phone(390, `{"chain": {"trouble": "u", "words": [` + chipmunks + "]}}")
+  expect parts(tab).size == 7 and not tab.overflows_horizontally(css("html"))
 }
