@@ -1,6 +1,7 @@
 // These tests use the whole page, as a volunteer would over a session.
 import json
 import test_tabs { BrowserTab, css, open_tab }
+import ./bank
 import ./helpers { heading, next, open_shop_pip, open_step, parts }
 import ./sounds
 
@@ -116,10 +117,8 @@ test "clicking at random breaks nothing" {
   open_shop_pip().run_random_steps(150)
 }
 
-// Shows `exercise`, which is in JSON, on a phone, to a child who knows every sound.
-fn open_on_phone(width: Int, exercise: Str) -> BrowserTab {
-  tab = open_tab("/")
-  tab.resize(width, 740)
+// Shows `exercise`, which is in JSON, to a child who knows every sound.
+fn show_exercise(tab: BrowserTab, exercise: Str) {
   tab.store(
     :local,
     "readers",
@@ -130,11 +129,33 @@ fn open_on_phone(width: Int, exercise: Str) -> BrowserTab {
     ),
   )
   open_step(tab, "Read")
-  tab
 }
 
 test "a chain from chipmunks fits a phone" {
   chipmunks = `{"sounds": ["ch", "i", "p", "m", "u", "nk", "s"], "is_name": false}`
-  tab = open_on_phone(390, `{"chain": {"trouble": "u", "words": [` + chipmunks + "]}}")
+  tab = open_tab("/")
+  tab.resize(390, 740)
+  show_exercise(tab, `{"chain": {"trouble": "u", "words": [` + chipmunks + "]}}")
   expect parts(tab).size == 7 and not tab.overflows_horizontally(css("html"))
+}
+
+test "the bank's longest words fit the card on any screen, in a chain or in a line" {
+  set_time_limit(120s)
+  tab = open_tab("/")
+  for word in Set.of(bank.entries.map(entry => entry.word).filter(word => word.text().size >= 8)) {
+    :sounded(spelling) = word else continue
+    for exercise in [
+      json.fill(`{"chain": {"trouble": "u", "words": [?]}}`, spelling),
+      json.fill(`{"sentence": {"tokens": [{"word": ?, "after": "?"}], "sticker": ""}}`, word),
+    ] {
+      show_exercise(tab, exercise)
+      for width in [320, 390, 768] {
+        tab.resize(width, 740)
+        card = tab.bounding_box(css(".stage"))
+        pieces = tab.bounding_boxes(css(".stage .word > *"))
+        expect pieces.size >= spelling.sounds.size and card.x + card.width <= F64(width)
+        expect pieces.all(box => box.x >= card.x and box.x + box.width <= card.x + card.width)
+      }
+    }
+  }
 }
