@@ -23,7 +23,8 @@ h2 {
   flex-wrap: wrap;
   place-content: center;
   gap: 0.15em 0.7em;
-  font-size: clamp(3rem, 7vw, 5.25rem);
+  --size: clamp(3rem, 7vw, 5.25rem);
+  font-size: min(var(--size), 115vw / var(--letters));
   user-select: none;
 }
 
@@ -32,7 +33,7 @@ h2 {
 }
 
 .line.single {
-  font-size: clamp(3rem, 16vw, 7.5rem);
+  --size: clamp(3rem, 16vw, 7.5rem);
 }
 
 .links {
