@@ -6,7 +6,7 @@ import ./bank
 import ./card { Card, Exercise, Reading, Tap, Trouble }
 import ./chain { Chain, may_follow }
 import ./known { Known }
-import ./progress { Progress }
+import ./progress { Progress, forgets_nothing }
 import ./sentence
 import ./sounds { Sound }
 import ./vocabulary { Vocabulary }
@@ -52,6 +52,8 @@ pub type Drill {
   }
   // Skipping, ticking and starting afresh never make a word secure.
   claim every pub method except [advance] { secures_nothing(old @progress, @progress) }
+  // A word that's in her record stays there, from one session to the next.
+  claim every pub method { forgets_nothing(old @progress, @progress) }
 
 spec fn secures_nothing(before: Progress, after: Progress) -> Bool {
   every word: Word {
@@ -138,6 +140,11 @@ pub fn Drill.start_session(edit self, today: time.Date, edit rng: Rng) {
 }
 
 pub fn Drill.toggle(edit self, tap: Tap) {
+  // The tap goes on the card that's showing, or is taken off it.
+  claim if (old @cards).first() is some(card) and card.is_being_read(tap.position) {
+    @cards[0].taps.has(tap) != card.taps.has(tap)
+  }
+
   if edit @cards.first() is some(card) { card.toggle(tap) }
 }
 
@@ -209,6 +216,7 @@ pub fn Drill.skip(edit self, edit rng: Rng) {
 // The drill as it would stand if the reading stopped here.
 pub fn Drill.so_far(self) -> Drill {
   claim result.known == @known and secures_nothing(@progress, result.progress)
+  claim forgets_nothing(@progress, result.progress)
   claim if @cards.first() is some(read) { has_noted_stumbles(result.progress, read.readings()) }
 
   var stopped = copy self
@@ -219,6 +227,7 @@ pub fn Drill.so_far(self) -> Drill {
 // A tapped word counts as misread, but the card's other words may never have been read at all.
 fn Drill.set_card_aside(edit self) {
   claim @known == old @known and secures_nothing(old @progress, @progress)
+  claim forgets_nothing(old @progress, @progress)
   claim if (old @cards).first() is some(read) { has_noted_stumbles(@progress, read.readings()) }
 
   card = copy (@cards.first() else return)
@@ -251,7 +260,7 @@ fn Drill.remove_card(edit self) {
 }
 
 fn Drill.note(edit self, reading: Reading) {
-  claim @known == old @known and @cards == old @cards
+  claim @known == old @known and @cards == old @cards and forgets_nothing(old @progress, @progress)
   claim if reading.is_misread { has_stumbled_on(@progress, reading.word) }
   claim every word: Word {
     if has_stumbled_on(old @progress, word) { has_stumbled_on(@progress, word) }

@@ -68,3 +68,10 @@ spec fn changes_only(word: Word, before: Progress, after: Progress) -> Bool {
     text == word.text() or after.words.get(text) == before.words.get(text)
   }
 }
+
+// Every word that was secure or shaky is still one or the other.
+pub spec fn forgets_nothing(before: Progress, after: Progress) -> Bool {
+  every text: Text {
+    if before.words.has(text) { after.words.has(text) }
+  }
+}
