@@ -1,5 +1,5 @@
-// Reads the saved roster, and keeps all that it can of one that's damaged, or that a later or
-// stricter release can't accept.
+// Reads the saved roster, and keeps all that it can of one that's damaged, or that another
+// release saved under other rules.
 import json { Tree }
 import ./drill { Drill }
 import ./roster { Roster }
