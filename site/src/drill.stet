@@ -262,6 +262,7 @@ fn Drill.remove_card(edit self) {
 fn Drill.note(edit self, reading: Reading) {
   claim @known == old @known and @cards == old @cards and forgets_nothing(old @progress, @progress)
   claim if reading.is_misread { has_stumbled_on(@progress, reading.word) }
+  claim if reading.is_misread { secures_nothing(old @progress, @progress) }
   claim every word: Word {
     if has_stumbled_on(old @progress, word) { has_stumbled_on(@progress, word) }
   }
