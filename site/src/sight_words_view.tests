@@ -55,3 +55,48 @@ test "unticking a sight word takes it off the card that's showing" {
   open_step(tab, "Read")
   expect parts(tab) == [] and tab.is_visible("Choose sounds")
 }
+
+fn open_with_first_six(boxes: [Text], typed: Str) -> BrowserTab {
+  tab = open_tab("/")
+  tab.click("Tick all up to here: First sounds")
+  for box in boxes { tab.click(box) }
+  enter(tab, "Other sight words", typed)
+  tab
+}
+
+// Skips through up to 300 sentences, and says whether it stopped at one that quotes `word`.
+fn comes_to_quotation(tab: BrowserTab, word: Str) -> Bool {
+  open_step(tab, "Read")
+  for _ in 0..300 {
+    if tab.texts(css(".stage .word[aria-label={word}]")).any(text => text.starts_with("“")) {
+      return true
+    }
+
+    tab.click("Skip")
+  }
+
+  false
+}
+
+test "a sight word that no sentence has a place for is quoted whole, with a heart" {
+  set_time_limit(120s)
+  (boxes, typed, words) = each(
+    ("said", "down, out, now, her", "down out now her"),
+    ("said where of yellow", "cake, three", "where of yellow cake three"),
+  )
+  tab = open_with_first_six(boxes.words().list().map(box => Text(box)), typed)
+  for word in words.words() {
+    expect comes_to_quotation(tab, word)
+    expect tab.texts(css(".stage [data-shape=whole_word]"))[0].lower_ascii() == word
+  }
+}
+
+test "a word that's only for chains is quoted in its sounds, once it's on her list" {
+  set_time_limit(120s)
+  tab = open_tab("/")
+  tab.click("Tick all up to here: More vowel teams")
+  enter(tab, "Other sight words", "down")
+  expect comes_to_quotation(tab, "down")
+  expect tab.texts(css(".stage [aria-label=down] .part")) == ["D", "ow", "n"]
+  expect tab.count(css(".stage [data-shape=whole_word]")) == 0
+}
