@@ -106,3 +106,42 @@ test "every sight word that can be ticked is used in some sentence" {
 
   expect unused == []
 }
+
+// A child with few sounds or many, and sight words of every kind, who can read a way of quoting.
+fn child_who_can_quote(edit rng: Rng) -> Known {
+  taught = [0, 4, 6, 12, 26, Sound.all.size][rng.below(6)]
+  var known = Known { sounds: Sound.all[..taught].list() }
+  in_bank = rng.sample(bank.entries, rng.below(6)).map(entry => entry.word.text())
+  in_no_bank = rng.sample([Text("because"), "Maya"], rng.below(2))
+  quoting = ["said", "yells", "can spell"][rng.below(3)]
+  speaker = ["Sam", "my cat", "an ant", "the king"][rng.below(4)]
+  for text in rng.sample(common_sight_words, rng.below(6)) + in_bank + in_no_bank {
+    known.set_sight_word(text, true)
+  }
+
+  for text in "{quoting} {speaker}".words() { known.set_sight_word(text, true) }
+  known.names = rng.sample([Text("Maya"), "Pam", "I"], rng.below(2))
+  known
+}
+
+// Composes until each of `words` has come up, and returns those that never did.
+fn never_composed(words: [Text], known: Known, edit rng: Rng) -> List<Text> {
+  vocabulary = Vocabulary(known)
+  var unseen = words.list()
+  for _ in 0..3000 {
+    if unseen.is_empty() { break }
+    sentence =
+      compose(vocabulary, [], edit rng, word => if unseen.has(word.text()) { 500.0 } else { 1.0 })
+    tokens = sentence?.tokens else break
+    unseen.retain(text => not tokens.any(token => token.word.text() == text))
+  }
+
+  unseen
+}
+
+test "once she can read a way of quoting, each word on her list comes up" (seed: u32) {
+  set_time_limit(120s)
+  var rng = random.new(seed)
+  known = child_who_can_quote(edit rng)
+  expect never_composed(known.sight_words + known.names, known, edit rng) == []
+}
