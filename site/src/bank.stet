@@ -34,7 +34,7 @@ pub type Role =
   | article
   | helper
   | link
-  | quoted  // A sight word that the bank doesn't have, and so can only be quoted.
+  | quoted  // A sight word that has no ordinary place in any sentence that she can read.
 
 // `picture` is empty if the word has none.
 pub data Entry { word: Word, role: Role, picture: Text = "" }

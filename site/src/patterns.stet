@@ -1,7 +1,10 @@
 // The shapes that a sentence can have. In a pattern, <act> stands for any word with that Role,
 // <who> for one of that Phrase's forms, and anything else for itself.
 import random { Rng }
-import ./bank { Role }
+import ./bank { Entry, Role }
+import ./word { Word }
+
+pub const max_words = 7
 
 pub const all: List<Text> = [
   "<who> <acted>.",
@@ -85,6 +88,33 @@ pub type Want = role(Role) | word(Text)
 
 // The place of one word in a sentence, with the punctuation on each side of it.
 pub data Slot { want: Want, before: Text, after: Text }
+
+pub fn wants_met_by(entry: Entry) -> List<Want> {
+  var wants: List<Want> = [:role(entry.role)]
+  if entry.role is :helper | :article { wants.push(:word(entry.word.text())) }
+  wants
+}
+
+// Whether `entry` can stand just ahead of those `following`. A quotation may repeat another word,
+// since "said" may be all that there is to quote.
+pub fn suits(entry: Entry, want: Want, following: [Entry]) -> Bool {
+  match want {
+    :word(text) => entry.role is :helper | :article and entry.word.text() == text
+    :role(role) if role != entry.role => false
+    :role(:article) => following.first() is some(next) and article_suits(entry.word, next.word)
+    :role(:quoted) => true
+    :role(_) => following.all(later => later.word != entry.word or later.role == :quoted)
+  }
+}
+
+pub fn article_suits(article: Word, next: Word) -> Bool {
+  starts_with_vowel = next.text()[0] is 'a' | 'e' | 'i' | 'o' | 'u'
+  match article.text() {
+    "a" => not starts_with_vowel
+    "an" => starts_with_vowel
+    else => true
+  }
+}
 
 // Every way to choose a form for each of the pattern's phrases from what's available, in a random
 // order.

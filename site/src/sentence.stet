@@ -2,11 +2,10 @@
 import json { Json }
 import random { Rng }
 import ./bank { Entry }
-import ./patterns { Slot, Want }
+import ./patterns { Slot, Want, max_words, suits }
 import ./vocabulary { Vocabulary }
 import ./word { Word }
 
-const max_words = 7
 const attempts_at_each_pattern = 6
 const plain_stickers = ["⭐", "🌈", "🎈", "🎉", "🏅", "🍀"]
 
@@ -57,13 +56,7 @@ pub fn compose(
 }
 
 fn wants_met_by(vocabulary: Vocabulary) -> Set<Want> {
-  var wants = Set<Want>()
-  for entry in vocabulary.entries {
-    wants.add(:role(entry.role))
-    if entry.role is :helper | :article { wants.add(:word(entry.word.text())) }
-  }
-
-  wants
+  Set.of(vocabulary.entries.flat_map(entry => patterns.wants_met_by(entry)))
 }
 
 // Fills the first of `ways` that's short enough, and that she has the words for.
@@ -92,7 +85,7 @@ fn has_article_with_no_word(slots: [Slot], vocabulary: Vocabulary) -> Bool {
     slots[place - 1].want == :role(:article)
       and not vocabulary.entries.any(
         next => suits(next, slots[place].want, [])
-          and articles.any(article => article_suits(article.word, next.word))
+          and articles.any(article => patterns.article_suits(article.word, next.word))
       )
   }
 }
@@ -134,22 +127,4 @@ fn written(slots: [Slot], entries: [Entry], edit rng: Rng) -> Sentence {
   sticker = entries.first_where(entry => not entry.picture.is_empty())?.picture
     else plain_stickers[rng.below(plain_stickers.size)]
   Sentence { tokens, sticker }
-}
-
-fn suits(entry: Entry, want: Want, following: [Entry]) -> Bool {
-  match want {
-    :word(text) => entry.role is :helper | :article and entry.word.text() == text
-    :role(role) if role != entry.role => false
-    :role(:article) => following.first() is some(next) and article_suits(entry.word, next.word)
-    :role(_) => following.all(later => later.word != entry.word)
-  }
-}
-
-fn article_suits(article: Word, next: Word) -> Bool {
-  starts_with_vowel = next.text()[0] is 'a' | 'e' | 'i' | 'o' | 'u'
-  match article.text() {
-    "a" => not starts_with_vowel
-    "an" => starts_with_vowel
-    else => true
-  }
 }

@@ -145,3 +145,23 @@ test "once she can read a way of quoting, each word on her list comes up" (seed:
   known = child_who_can_quote(edit rng)
   expect never_composed(known.sight_words + known.names, known, edit rng) == []
 }
+
+test "said is quoted itself, if it's all that she has to quote" {
+  expect sentences(Known { sight_words: ["said"], names: ["Maya"] }, 1) == ["“Said!” said Maya."]
+}
+
+test "a word that's only for chains stays out of sentences unless it's on her list" {
+  elsewhere = Set.of(bank.entries.filter(entry => entry.role != :link).map(entry => entry.word))
+  (listed, expected) = each((List<Text>(), List<Text>()), (["down"], ["down"]))
+  vocabulary = Vocabulary(Known { sounds: Sound.all, sight_words: listed })
+  var rng = random.new(5), seen = List<Text>()
+  for _ in 0..300 {
+    sentence =
+      compose(vocabulary, [], edit rng, word => if elsewhere.has(word) { 1.0 } else { 500.0 })
+    for token in sentence?.tokens else [] {
+      if not elsewhere.has(token.word) { seen.push_unique(token.word.text()) }
+    }
+  }
+
+  expect seen == expected
+}

@@ -2,6 +2,7 @@
 // their words from here and nowhere else.
 import ./bank { Entry }
 import ./known { Known }
+import ./places
 import ./word { Spelling, Word }
 
 pub type Vocabulary { pub readonly known: Known, pub readonly entries: List<Entry> }
@@ -16,11 +17,14 @@ pub fn Vocabulary.new(known: Known) -> Vocabulary {
   }
 
   claim every entry in result.entries {
-    if entry.word is :sounded(_) { bank.entries.has(entry) }
+    if entry.word is :sounded(_) {
+      any divided in bank.entries { divided.word == entry.word }
+    }
   }
 
   offered = bank.entries.map(entry => as_known(entry, known)) + words_of_her_own(known)
-  Vocabulary { known, entries: offered.filter(entry => known.can_read(entry.word)) }
+  readable = offered.filter(entry => known.can_read(entry.word))
+  Vocabulary { known, entries: readable + places.quotations(readable, known) }
 }
 
 // A word is sounded out if it can be, and otherwise has to be known by sight.
@@ -34,7 +38,7 @@ fn as_known(entry: Entry, known: Known) -> Entry {
 
 fn words_of_her_own(known: Known) -> List<Entry> {
   names = known.names.filter(text => not bank.has(text))
-  others = known.sight_words.filter(text => not bank.has(text))
+  others = known.sight_words.filter(text => not bank.has(text) and not names.has(text))
   names.map(text => Entry { word: :sight(text), role: :name })
     + others.map(text => Entry { word: :sight(text), role: :quoted })
 }
