@@ -41,7 +41,7 @@ pub fn quotations(entries: [Entry], known: Known) -> List<Entry> {
   if known.sight_words.is_empty() and known.names.is_empty() { return [] }
 
   var choices = choices_among(entries)
-  unplaced = left_out(entries.filter(entry => known.knows_by_sight(entry.word.text())), choices)
+  unplaced = left_out(on_her_list(entries, known), choices)
   choices[:role(:quoted)] = [any_quotation]
   if not has_place(any_quotation, choices) { return [] }
 
@@ -50,6 +50,17 @@ pub fn quotations(entries: [Entry], known: Known) -> List<Entry> {
   still_unplaced = left_out(unplaced, choices)
   to_quote = if still_unplaced.is_empty() { unplaced.first_items(1) } else { still_unplaced[..] }
   to_quote.map(entry => Entry { ..entry, role: :quoted })
+}
+
+// The words on her list that no sentence can have yet, though she can read some sentences.
+pub fn waiting_words(entries: [Entry], known: Known) -> List<Text> {
+  choices = choices_among(entries)
+  unplaced = left_out(on_her_list(entries, known), choices).map(entry => entry.word.text())
+  if entries.any(entry => has_place(entry, choices)) { unplaced } else { [] }
+}
+
+fn on_her_list(entries: [Entry], known: Known) -> List<Entry> {
+  entries.filter(entry => known.knows_by_sight(entry.word.text()))
 }
 
 fn choices_among(entries: [Entry]) -> Choices {

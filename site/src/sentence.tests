@@ -125,10 +125,10 @@ fn child_who_can_quote(edit rng: Rng) -> Known {
 }
 
 // Composes until each of `words` has come up, and returns those that never did.
-fn never_composed(words: [Text], known: Known, edit rng: Rng) -> List<Text> {
+fn never_composed(words: [Text], known: Known, edit rng: Rng, attempts: Int = 3000) -> List<Text> {
   vocabulary = Vocabulary(known)
   var unseen = words.list()
-  for _ in 0..3000 {
+  for _ in 0..attempts {
     if unseen.is_empty() { break }
     sentence =
       compose(vocabulary, [], edit rng, word => if unseen.has(word.text()) { 500.0 } else { 1.0 })
@@ -164,4 +164,23 @@ test "a word that's only for chains stays out of sentences unless it's on her li
   }
 
   expect seen == expected
+}
+
+test "if she can read any sentence, the words that wait are just those that never come up" (
+  seed: u32,
+) {
+  set_time_limit(120s)
+  var rng = random.new(seed), known = child_who_can_quote(edit rng)
+  expect Vocabulary(known).waiting_words() == []
+
+  known.sight_words.retain(text => text is not "said" | "yells" | "spell")
+  listed = Set.of(known.sight_words + known.names).keys()
+  waiting = Vocabulary(known).waiting_words()
+  if sentences(known, 1).is_empty() {
+    expect waiting == []
+    return
+  }
+
+  expect never_composed(listed.filter(text => not waiting.has(text)), known, edit rng) == []
+  expect never_composed(waiting, known, edit rng, attempts: 60) == waiting
 }

@@ -35,3 +35,8 @@
   align-content: start;
   gap: 0.4rem;
 }
+
+/* An adult may type a sight word of any length. */
+.waiting {
+  overflow-wrap: anywhere;
+}

@@ -1,7 +1,9 @@
 // The child's list of sight words.
+import locale
 import widgets/combobox { MultiSelect, Option }
-import ./known { common_sight_words }
+import ./known { Known, common_sight_words }
 import ./saved
+import ./vocabulary { Vocabulary }
 
 pub view SightWords() {
   <section id="sight-words" class="sight-words" aria-label="Sight words">
@@ -37,7 +39,35 @@ pub view SightWords() {
         on.change={saved.change_known(known => known.set_other_words(value))}
       />
     </div>
+    <WaitingWords/>
   </section>
+}
+
+view WaitingWords() {
+  live waiting = saved.readable.waiting_words()
+
+  if not @waiting.is_empty() {
+    <p class="alert warning waiting" role="status">{waiting_notice(@waiting, saved.taught)}</p>
+  }
+}
+
+fn waiting_notice(waiting: [Text], known: Known) -> Text {
+  words = locale.list(waiting.map(text => "“{text}”"))
+  (verb, pronoun) = if waiting.size == 1 { ("is", "it") } else { ("are", "them") }
+  "{words} {verb} waiting for a sentence. {way_to_quote(known)} lets {pronoun} in."
+}
+
+// "Said" isn't enough if her sentences have nobody in them to say it.
+fn way_to_quote(known: Known) -> Str {
+  if known.knows_by_sight("said") { return "Adding a name" }
+
+  var with_said = copy known
+  with_said.set_sight_word("said", true)
+  if Vocabulary(with_said).waiting_words().is_empty() {
+    "Ticking “said”"
+  } else {
+    "Ticking “said” and adding a name"
+  }
 }
 
 view WordList(label: Str, hint: Str, words: [Text], on.change: List<Text>) {

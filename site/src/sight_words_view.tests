@@ -100,3 +100,44 @@ test "a word that's only for chains is quoted in its sounds, once it's on her li
   expect tab.texts(css(".stage [aria-label=down] .part")) == ["D", "ow", "n"]
   expect tab.count(css(".stage [data-shape=whole_word]")) == 0
 }
+
+fn notice(tab: BrowserTab) -> List<Text> { tab.texts(css(".waiting")) }
+
+test "a word that can't be quoted yet is named as waiting, until said is ticked" {
+  set_time_limit(120s)
+  tab = open_with_first_six([], "down")
+  expect notice(tab) == ["“down” is waiting for a sentence. Ticking “said” lets it in."]
+  open_step(tab, "Read")
+  for _ in 0..40 {
+    expect tab.count(css(".stage .word")) >= 2 and tab.count(css("[data-shape=whole_word]")) == 0
+    tab.click("Skip")
+  }
+
+  open_step(tab, "Sounds")
+  tab.click("said")
+  expect notice(tab) == [] and comes_to_quotation(tab, "down")
+}
+
+test "the notice has every kind of word that's waiting, and none that has a place" {
+  tab = open_with_first_six(["the", "of"], "cake, because, down")
+  expect notice(tab)
+    == ["“of”, “down”, and “because” are waiting for a sentence. Ticking “said” lets them in."]
+}
+
+test "nothing is said to be waiting until she can read a sentence" {
+  tab = open_tab("/")
+  enter(tab, "Other sight words", "down")
+  expect notice(tab) == []
+}
+
+test "the notice asks for a name too, if her sentences have nobody to quote" {
+  tab = open_tab("/")
+  enter(tab, "Other sight words", "I want two pans down")
+  expect notice(tab)
+    == ["“down” is waiting for a sentence. Ticking “said” and adding a name lets it in."]
+  tab.click("said")
+  expect notice(tab)
+    == ["“said” and “down” are waiting for a sentence. Adding a name lets them in."]
+  enter(tab, "Names", "Maya")
+  expect notice(tab) == []
+}

@@ -53,6 +53,8 @@ pub fn Vocabulary.only(self, keep: pure fn(Word) -> Bool) -> Vocabulary {
   Vocabulary { known: @known, entries: @entries.filter(entry => keep(entry.word)) }
 }
 
+pub fn Vocabulary.waiting_words(self) -> List<Text> { places.waiting_words(@entries, @known) }
+
 // Each word once, though it may have several roles.
 pub fn Vocabulary.words(self) -> List<Word> {
   claim every word in result { @known.can_read(word) }
