@@ -1,5 +1,5 @@
 import test_tabs { BrowserTab, css, open_tab }
-import ./helpers { open_step, parts }
+import ./helpers { next, open_step, parts }
 
 with test_tabs
 
@@ -140,4 +140,23 @@ test "the notice asks for a name too, if her sentences have nobody to quote" {
     == ["“said” and “down” are waiting for a sentence. Adding a name lets them in."]
   enter(tab, "Names", "Maya")
   expect notice(tab) == []
+}
+
+fn other_words(tab: BrowserTab) -> List<Text> {
+  tab.texts(css(".word-list:last-child .chip")).map(chip => Text(chip.cut(' ').0))
+}
+
+test "a typed word keeps its capitals, unless the page has it in small letters" {
+  set_time_limit(120s)
+  tab = open_with_first_six([], "Monday, Mrs, TV, Said, WAS, monday, i'm")
+  for _ in 0..2 {
+    expect other_words(tab) == ["Monday", "Mrs", "TV", "I'm"]
+    expect tab.is_checked("said") and tab.is_checked("was")
+    tab.reload()
+  }
+
+  expect comes_to_quotation(tab, "Monday")
+  next(tab)
+  open_step(tab, "Take home")
+  expect tab.texts(css(".words li")).has("Monday")
 }
