@@ -1,6 +1,7 @@
 // What a child has been taught, and the one rule for whether she may be shown a word.
 import json { Json }
 import unicode
+import ./bank
 import ./sounds { Sound }
 import ./word { Word, capitalized }
 
@@ -47,12 +48,18 @@ pub fn Known.set_sight_word(edit self, text: Text, is_known: Bool) {
   if is_known { @sight_words.push_unique(text) } else { @sight_words.retain(it => it != text) }
 }
 
-// Replaces the sight words that have no box to tick.
+// Replaces the sight words that have no box to tick. Of two that differ only in capitals, the first
+// stays.
 pub fn Known.set_other_words(edit self, typed: [Text]) {
   claim @sounds == old @sounds and @names == old @names
 
   @sight_words.retain(text => common_sight_words.has(text))
-  for text in typed_sight_words(typed.join(" ")) { @sight_words.push_unique(text) }
+  var listed = Set.of(@sight_words.map(text => unicode.lower(text)))
+  for text in typed_sight_words(typed.join(" ")) {
+    if listed.has(unicode.lower(text)) { continue }
+    listed.add(unicode.lower(text))
+    @sight_words.push(text)
+  }
 }
 
 pub fn Known.other_words(self) -> List<Text> {
@@ -74,10 +81,14 @@ pub const common_sight_words: List<Text> = [
   "little", "funny", "blue", "yellow",
 ]
 
-// Tidies what an adult typed or pasted, so that "Said, WAS" gives "said" and "was".
-fn typed_sight_words(typed: Str) -> List<Text> {
-  words_in(unicode.lower(typed))
-    .map(text => if text == "i" or text.starts_with("i'") { capitalized(text) } else { text })
+// Tidies what an adult typed or pasted, so that "Said, WAS, TV" gives "said", "was" and "TV".
+fn typed_sight_words(typed: Str) -> List<Text> { words_in(typed).map(text => as_spelled(text)) }
+
+// The page only knows better than the adult if it has the word. The bank has each that has a box.
+fn as_spelled(typed: Text) -> Text {
+  small = unicode.lower(typed)
+  if small == "i" or small.starts_with("i'") { return capitalized(small) }
+  if bank.has(small) { small } else { typed }
 }
 
 const joiners = ascii_set("'-")

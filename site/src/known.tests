@@ -13,7 +13,7 @@ test "ticking a sound twice keeps it once, and unticking leaves the others" {
 
 test "typed sight words are tidied" {
   expect typed_sight_words("Said, WAS") == ["said", "was"]
-  expect typed_sight_words("i i’m 'Don't!'") == ["I", "I'm", "don't"]
+  expect typed_sight_words("i i’m 'Don't!'") == ["I", "I'm", "Don't"]
   expect typed_sight_words("42 - ? ❤\u{fe0f}") == []
 }
 
@@ -83,4 +83,10 @@ test "however words are typed, each is listed once, and is shown as it's spelled
     few = Vocabulary(known).only(other => other.text() is "said" | "Maya" or other.text() == form)
     expect sentence.compose(few, [], edit rng, _ => 1.0)?.text() == "“{form}!” said Maya."
   }
+}
+
+test "a word that's on her list keeps its form when it's typed again in another" {
+  var known = Known { sight_words: ["monday", "TV"] }
+  known.set_other_words(known.other_words() + ["Monday tv Mrs"])
+  expect known.sight_words == ["monday", "TV", "Mrs"]
 }

@@ -1,6 +1,6 @@
 import json
-import test_tabs { BrowserTab, css }
-import ./helpers { next, open_shop_pip, open_step }
+import test_tabs { BrowserTab, css, open_tab }
+import ./helpers { next, open_shop_pip, open_step, parts }
 
 with test_tabs
 
@@ -146,4 +146,30 @@ test "a child whose own drill can't be read is told apart, and its text is kept"
   open_step(tab, "Sounds")
   tab.click("s as in sun")
   expect tab.count(css(".alert")) == 0 and stored_roster(tab).current.unreadable_drill == drill
+}
+
+// This was saved while typed words lost their capitals, and sentences still had "lick".
+const earlier_roster =
+  `{"current":{"id":1,"name":"","drill":{"known":{"sounds":["s","t","i","l","ck"],`
+    + `"sight_words":["said","monday","tv","I'm","down"],"names":["Maya"]},"progress":{"session":1,`
+    + `"words":{"Maya":{"is_shaky":false,"session":1,"missed":[]},`
+    + `"monday":{"is_shaky":false,"session":1,"missed":[]},`
+    + `"lick":{"is_shaky":false,"session":1,"missed":[]},`
+    + `"licks":{"is_shaky":false,"session":1,"missed":[]}}},`
+    + `"session":{"day":"2027-03-01","stickers":["🍀"],"sentences_seen":["Lick it, Maya!"],`
+    + `"words_read":18,"words_misread":0},"cards":[{"exercise":{"sentence":{"tokens":[`
+    + `{"word":{"sight":"Maya"},"before":"","after":"","is_capital":true},`
+    + `{"word":{"sounded":{"sounds":["s","i","t","s"],"is_name":false}},"before":"","after":".",`
+    + `"is_capital":false}],"sticker":"💺"}},"taps":[],"step":0}]}},"others":[],"highest_removed_id":0}`
+
+test "a record from before the sight words were mended opens with nothing lost" {
+  tab = open_tab("/")
+  tab.store(:local, "readers", earlier_roster)
+  tab.reload()
+  expect tab.texts(css(".chip")) == ["Maya ×", "monday ×", "tv ×", "I'm ×", "down ×"]
+  open_step(tab, "Read")
+  expect parts(tab) == ["Maya", "s", "i", "t", "s"]
+  open_step(tab, "Take home")
+  expect tab.texts(css(".words li")).sorted() == ["Maya", "l i ck", "l i ck s", "monday"]
+  expect json.encode(stored_roster(tab)) == earlier_roster
 }

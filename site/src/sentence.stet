@@ -1,6 +1,7 @@
 // Composes a short sentence from a child's vocabulary.
 import json { Json }
 import random { Rng }
+import unicode
 import ./bank { Entry }
 import ./patterns { Slot, Want, max_words, suits }
 import ./vocabulary { Vocabulary }
@@ -120,7 +121,7 @@ fn written(slots: [Slot], entries: [Entry], edit rng: Rng) -> Sentence {
   var tokens = List<Token>()
   for place, entry in entries {
     (before, after) = (slots[place].before, slots[place].after)
-    is_capital = place == 0 or not before.is_empty()
+    is_capital = (place == 0 or not before.is_empty()) and not has_own_capitals(entry.word)
     tokens.push(Token { word: entry.word, before, after, is_capital })
   }
 
@@ -128,3 +129,6 @@ fn written(slots: [Slot], entries: [Entry], edit rng: Rng) -> Sentence {
     else plain_stickers[rng.below(plain_stickers.size)]
   Sentence { tokens, sticker }
 }
+
+// Such a word is spelled the same wherever it stands, or "iPad" would become "IPad".
+fn has_own_capitals(word: Word) -> Bool { word is :sight(text) and text != unicode.lower(text) }

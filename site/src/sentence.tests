@@ -184,3 +184,8 @@ test "if she can read any sentence, the words that wait are just those that neve
   expect never_composed(listed.filter(text => not waiting.has(text)), known, edit rng) == []
   expect never_composed(waiting, known, edit rng, attempts: 60) == waiting
 }
+
+test "a word that's typed both as a name and as a sight word is a name, and isn't quoted" {
+  known = Known { sight_words: ["said", "Maya", "iPad"], names: ["Maya"] }
+  expect Set.of(sentences(known, 4)).keys() == ["“iPad!” said Maya."]
+}
