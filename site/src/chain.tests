@@ -45,3 +45,10 @@ test "a chain is continued from where it stopped, and keeps the words that it ha
   expect short.continued(pool, edit rng).words.map(word => word.text()) == ["ship", "shop", "shot"]
   expect short.continued([], edit rng) == short
 }
+
+test "a chain can go from kick to lick, and from kicks to licks" {
+  (start, next) = each(("k.i.ck", "lick"), ("k.i.ck.s", "licks"))
+  pool = Vocabulary(Known { sounds: Sound.all }).spellings().filter(word => word.text() == next)
+  var rng = random.new(1)
+  expect build(spelling(start), :ck, pool, edit rng).words.last()?.text() == next
+}

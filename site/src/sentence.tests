@@ -189,3 +189,21 @@ test "a word that's typed both as a name and as a sight word is a name, and isn'
   known = Known { sight_words: ["said", "Maya", "iPad"], names: ["Maya"] }
   expect Set.of(sentences(known, 4)).keys() == ["“iPad!” said Maya."]
 }
+
+test "nobody licks, or sniffs anything but food, however those words are favored" {
+  vocabulary =
+    Vocabulary(Known { sounds: Sound.all, sight_words: common_sight_words, names: ["Maya"] })
+  favored = ["lick", "licks", "sniff", "sniffs", "Maya", "Pam", "stick", "milk"]
+  var rng = random.new(6), texts = Set<Text>()
+  for _ in 0..3000 {
+    sentence =
+      compose(vocabulary, [], edit rng, word => if favored.has(word.text()) { 5000.0 } else { 1.0 })
+    texts.add(sentence?.text() else panic("no sentence"))
+  }
+
+  expect not texts.has("Sniff it, Maya!") and not texts.has("Maya can sniff my stick.")
+  expect texts.keys()
+      .filter(text => text.lower_ascii().words().list().any(word => word.starts_with("lick")))
+    == []
+  expect texts.has("Pam sniffs milk.")
+}
