@@ -77,7 +77,7 @@ d.i.ng h.o.nk b.ee.p m.oo b.oo b.oo.m z.oo.m w.oo_book.f w.ow oi.nk
 t.a.p s.i.t=💺 n.a.p=😴 s.p.i.n=🌀 s.n.a.p s.t.a.n.d s.t.a.m.p d.i.g=⛏️ n.o.d s.t.o.p=🛑 s.k.i.p
 s.t.o.m.p c.a.m.p=⛺ r.u.n=🏃 h.o.p=🐇 h.u.m=🎵 g.r.i.n=😁 r.e.s.t=😴 d.r.u.m=🥁 c.l.a.p=👏 f.l.i.p
 f.l.o.p s.l.i.p t.r.i.p j.o.g=🏃 j.u.m.p=🦘 s.w.i.m=🏊 y.a.p y.e.ll=📣 k.i.ck=⚽ qu.a.ck=🦆 p.u.ff
-s.n.i.ff b.u.zz=🐝 sh.o.p=🛒 ch.a.t=💬 d.a.sh=💨 s.p.l.a.sh=💦 s.i.ng=🎤 w.i.nk=😉 th.i.nk=💭 b.l.i.nk
+b.u.zz=🐝 sh.o.p=🛒 ch.a.t=💬 d.a.sh=💨 s.p.l.a.sh=💦 s.i.ng=🎤 w.i.nk=😉 th.i.nk=💭 b.l.i.nk
 s.t.r.e.tch s.k.a_e.t=⛸️ w.a_e.v=👋 h.i_e.d=🙈 s.m.i_e.l=😊 d.i_e.v=🤿 j.o_e.k=😂 w.ai.t p.ai.n.t=🎨
 p.l.ay s.l.ee.p=😴 s.w.ee.p=🧹 r.ea.d=📖 d.r.ea.m=💭 l.ea.p s.igh f.l.oa.t c.r.oa.k g.l.ow_snow
 b.ar.k m.ar.ch s.n.or.t wh.i.s.p.er t.w.ir.l ch.ir.p b.ur.p s.ur.f=🏄 m.oo h.oo.t c.oo_book.k=🍳
@@ -89,7 +89,7 @@ s.t.oo_book.d
 
 [handle]
 t.a.p p.a.t t.i.p s.p.i.n d.i.p s.p.o.t g.e.t d.r.o.p d.r.a.g m.e.n.d g.r.a.b h.u.g l.i.f.t f.l.i.p
-f.i.x p.a.ck p.i.ck k.i.ck l.i.ck s.n.i.ff s.e.ll t.o.ss b.r.i.ng f.e.tch c.a.tch t.a_e.k m.a_e.k
+f.i.x p.a.ck p.i.ck k.i.ck s.e.ll t.o.ss b.r.i.ng f.e.tch c.a.tch t.a_e.k m.a_e.k
 sh.a_e.k h.i_e.d p.o_e.k p.ai.n.t k.ee.p n.ee.d c.l.ea.n th.r.ow_snow c.oo_book.k d.r.aw
 
 [handled]
@@ -116,7 +116,7 @@ y.e.ll.s_bugs w.i.th th_this.i.s th_this.a.t l.i_e.k l.i_e.k.s s.ee l.oo_book.k 
 *I *to *my *said *was *you *we *he *she *me *go *no *of *are *they *have *do *what *where *who
 *here *come *one *love *want *put *into *from *there
 
-# Words that are only used in chains.
+# Words that are only used in chains, unless one is on her list of sight words.
 [link]
 s.a.p s.i.p n.i.p p.i.p s.n.i.p s.p.a.n p.a.n.t p.a.s.t a.m d.i.m d.a.m p.a.d m.i.s.t m.i.n.t m.a.s.t
 g.a.p g.a.s s.a.g n.a.g t.o.p d.o.t p.o.d c.o.d c.o.g k.i.t s.k.i.n s.k.i.d s.k.i.m s.c.a.n p.o.p
@@ -152,3 +152,4 @@ c.ur.l c.ur.b h.ur.t t.ur.f t.oo s.oo.n n.oo.n r.oo.m r.oo.t f.oo.d m.oo.d t.oo.
 t.oo.th h.oo_book.k h.oo_book.d w.oo_book.d w.oo_book.l f.oo_book.t n.ow h.ow d.ow.n t.ow.n g.ow.n
 f.r.ow.n ou.t p.ou.t s.p.ou.t s.n.ou.t s.ou.n.d p.ou.n.d m.ou.th s.ou.th p.ou.ch ou.ch b.oi.l s.oi.l
 c.oi.l f.oi.l s.p.oi.l j.oi.n j.oy s.oy p.aw j.aw r.aw l.aw c.l.aw f.aw.n m.a.n g.ir.l b.oy j.u.g
+l.i.ck l.i.ck.s
