@@ -57,17 +57,19 @@ fn read_entries(text: Str) -> List<Entry> {
       continue
     }
 
-    for written in line.words() { found.push(read_entry(written, role)) }
+    for written in line.words() {
+      found.push(read_entry(written, role) else panic("{written} is wrongly divided into sounds"))
+    }
   }
 
   found + found.filter_map(entry => with_added_s(entry))
 }
 
-fn read_entry(written: Str, role: Role) -> Entry {
+fn read_entry(written: Str, role: Role) -> Entry? {
   (divided, picture) = written.cut('=')
   if divided.strip_prefix("*") is some(text) { return Entry { word: :sight(text), role } }
 
-  spelling = Spelling.parse(divided) else panic("{divided} is not divided into whole sounds")
+  spelling = try Spelling.parse(divided)
   Entry { word: :sounded(spelling), role, picture: picture else "" }
 }
 

@@ -128,3 +128,12 @@ test "no word of the bank would be accepted with its letters divided any other w
     }
   }
 }
+
+test "a word is refused if its letters are there, but it isn't said with those sounds" {
+  expect read_entry(each("c.a.n.d.y", "h.i", "l.e.g.s"), :link) is none
+}
+
+test "words that only look like those mistakes are accepted" {
+  divided = each("l.e.g.s_bugs", "y.e.s", "b.u.s", "h.i.s_bugs", "ch.a_e.s", "c.a.n.y.o.n", "h.igh")
+  expect read_entry(divided, :link) is not none
+}
