@@ -137,3 +137,43 @@ test "words that only look like those mistakes are accepted" {
   divided = each("l.e.g.s_bugs", "y.e.s", "b.u.s", "h.i.s_bugs", "ch.a_e.s", "c.a.n.y.o.n", "h.igh")
   expect read_entry(divided, :link) is not none
 }
+
+// These are written out by hand, and not taken from the code.
+const short_vowels = ["a", "e", "i", "o", "u", "oo_book"]
+const said_without_voice = ["p", "t", "c", "k", "ck", "f", "ff", "th", "nk"]
+const said_with_voice = """
+  b d g l ll m n ng r v w th_this ai ay ee ea igh oa ow_snow ar or_corn er ir ur oo ow ou oi oy aw
+  """
+
+fn is_accepted(pieces: [Text]) -> Bool { read_entry(pieces.join("."), :link) is not none }
+
+// Every word of the bank, as the names of its sounds.
+fn divided_words() -> List<List<Text>> {
+  sounded = entries.filter(entry => entry.word is :sounded(_))
+  sounded.map(entry => entry.word.sounds().map(sound => Text(sound.name)))
+}
+
+test "no word is accepted with the y of yum at its end, or before a consonant" {
+  for pieces in divided_words() {
+    expect not is_accepted(pieces + ["y"])
+    for place, piece in pieces {
+      if piece[0] is 'a' | 'e' | 'i' | 'o' | 'u' { continue }
+      expect not is_accepted(pieces[..place] + ["y"] + pieces[place..])
+    }
+  }
+}
+
+test "no word is accepted with a short vowel at its end" {
+  vowel = each(short_vowels)
+  for pieces in divided_words() { expect not is_accepted(pieces + [Text(vowel)]) }
+}
+
+test "a word is accepted with the s that it would be said with, and not with the other" {
+  for pieces in divided_words() {
+    last = pieces[pieces.size - 1]
+    is_voiced = said_with_voice.words().list().has(last)
+    if not is_voiced and not said_without_voice.has(last) { continue }
+    expect is_accepted(pieces + ["s_bugs"]) == is_voiced
+    expect is_accepted(pieces + ["s"]) == not is_voiced
+  }
+}
