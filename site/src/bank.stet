@@ -1,6 +1,6 @@
 // Reads the word bank in words.txt. That happens when the page is built, so a word that's divided
 // wrongly stops the build.
-import ./sounds { Sound }
+import ./saying { can_be_said, s_after }
 import ./word { Spelling, Word }
 
 // The job that a word can do in a sentence.
@@ -66,10 +66,13 @@ fn read_entries(text: Str) -> List<Entry> {
 }
 
 fn read_entry(written: Str, role: Role) -> Entry? {
+  claim if result?.word is some(:sounded(spelling)) { can_be_said(spelling.sounds) }
+
   (divided, picture) = written.cut('=')
   if divided.strip_prefix("*") is some(text) { return Entry { word: :sight(text), role } }
 
   spelling = try Spelling.parse(divided)
+  if not can_be_said(spelling.sounds) { return none }
   Entry { word: :sounded(spelling), role, picture: picture else "" }
 }
 
@@ -91,14 +94,4 @@ table role_with_s(role: Role) -> Role? {
   :meet   => :meets
   :eat    => :eats
   else    => none
-}
-
-// An added s is said as in "cats" or as in "bugs". After a hiss it would need a syllable of its
-// own.
-fn s_after(last: Sound) -> Sound? {
-  match last {
-    :s | :ss | :s_bugs | :z | :zz | :x | :sh | :ch | :tch => none
-    :p | :t | :c | :k | :ck | :f | :ff | :th | :nk => :s
-    else => :s_bugs
-  }
 }

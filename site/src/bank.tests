@@ -1,3 +1,5 @@
+import ./sounds { Sound }
+
 fn sounds_of(text: Str) -> List<Sound>? {
   entries.first_where(entry => entry.word.text() == text)?.word.sounds()
 }

@@ -1,7 +1,8 @@
 # The word bank. Dots divide a word into its sounds, which are named in sounds.stet. A star marks a
 # word that can only be known by sight, and a picture may follow an equals sign. Each heading is a
 # Role from bank.stet. Forms with an added s, such as "pigs" and "hops", are made from these. A
-# silent e is written with its vowel, as in b.a_e.k, and teams.stet says which divisions are refused.
+# silent e is written with its vowel, as in b.a_e.k. teams.stet and saying.stet say which divisions
+# are refused.
 
 [name]
 P.a.t P.i.p N.a.t N.a.n S.a.m P.a.m T.i.m D.a.n S.i.d S.t.a.n T.o.m D.o.t K.i.m D.a.d M.o.m
