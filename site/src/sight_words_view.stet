@@ -25,6 +25,7 @@ pub view SightWords() {
         </label>
       }
     </div>
+    <WaitingWords/>
     <div class="columns">
       <WordList
         label="Names"
@@ -39,7 +40,6 @@ pub view SightWords() {
         on.change={saved.change_known(known => known.set_other_words(value))}
       />
     </div>
-    <WaitingWords/>
   </section>
 }
 
