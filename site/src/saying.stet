@@ -39,7 +39,7 @@ fn can_end(before: Sound, last: Sound) -> Bool {
     or s_after(before) == last
 }
 
-fn is_short_vowel(sound: Sound) -> Bool {
+pub fn is_short_vowel(sound: Sound) -> Bool {
   claim result == is_heard_short(sound)
 
   sound is :a | :e | :i | :o | :u | :oo_book
