@@ -35,8 +35,8 @@ pub type Drill {
   pub readonly session: Session = Session {},
   pub readonly cards: List<Card> = [],
 }
-  // She is never shown a word that she hasn't the means to read, even if a sound is unticked
-  // midway.
+  // She is never shown a word that she hasn't the means to read, even if a sound or a shape is
+  // unticked midway.
   claim every card in @cards { card.exercise.is_readable(@known) }
   // Nor one that splits a team. A saved word doesn't come through `Spelling.of`, and is checked
   // only by this.

@@ -1,3 +1,5 @@
+import ./helpers { with_every_shape }
+import ./shapes { WordShape, has_shape }
 import ./sounds { Group }
 import ./word { Spelling }
 
@@ -128,9 +130,16 @@ test "her own name comes far more often than one of the bank's fifty" {
   expect with_maya >= 8
 }
 
-type Step = tap(u8, u8) | advance | skip | teach(Group) | forget(Sound) | new_session
+type Step =
+  | tap(u8, u8)
+  | advance
+  | skip
+  | teach(Group)
+  | forget(Sound)
+  | flip(WordShape)
+  | new_session
 
-test "whatever the adult does, only taught sounds show, and the drill reads back from JSON" (
+test "whatever the adult does, only taught sounds and shapes show, and the drill reads back" (
   seed: u8,
   steps: List<Step>,
 ) {
@@ -143,12 +152,16 @@ test "whatever the adult does, only taught sounds show, and the drill reads back
       :skip => drill.skip(edit rng)
       :teach(group) => known.set_taught(group.sounds(), true)
       :forget(sound) => known.set_taught([sound], false)
+      :flip(shape) => known.set_shape(shape, not drill.known.shapes.has(shape))
       :new_session => drill.start_session(tuesday, edit rng)
     }
 
     if known != drill.known { drill.set_known(known, edit rng) }
     for token in drill.cards.flat_map(card => card.tokens()) {
       expect token.word is :sounded(word) and word.sounds.all(sound => known.sounds.has(sound))
+      for shape in WordShape.all {
+        expect known.shapes.has(shape) or not has_shape(token.word.sounds(), shape)
+      }
     }
   }
 
@@ -163,9 +176,10 @@ const saved_drill = `{"known":{"sounds":["s","p","i","o","h","sh"],"sight_words"
   + `{"sounds":["sh","o","p"],"is_name":false},{"sounds":["sh","i","p"],"is_name":false},`
   + `{"sounds":["p","i","p"],"is_name":true}]}},"taps":[{"position":1,"place":1}],"step":1}]}`
 
-test "a drill that the first release saved is read, and written the same way" {
+test "a drill that the first release saved is read, and written the same way but for its shapes" {
   drill = json.decode<Drill>(saved_drill)
-  expect showing(drill) == ["shop", "ship", "Pip"] and json.encode(drill) == saved_drill
+  expect showing(drill) == ["shop", "ship", "Pip"]
+  expect json.encode(drill) == with_every_shape(saved_drill)
 }
 
 test "a chain that's cut keeps its place and its taps if it can, and counts each tap once" {
@@ -284,4 +298,41 @@ test "over several sessions, her record agrees with a plain log of what was read
     expect drill.session.words_read == today.size
     expect drill.session.words_misread == today.count(it => it.is_misread)
   }
+}
+
+// The word at `step` of "pat, sat, spat" has a tap, and a chain from "spat" waits its turn.
+fn drill_in_a_chain(step: Size) -> Drill {
+  words = ["p.a.t", "s.a.t", "s.p.a.t"].filter_map(divided => Spelling.parse(divided))
+  first = json.decode<Chain>(json.fill(`{"trouble": "t", "words": ?}`, words))
+  waiting = json.decode<Chain>(json.fill(`{"trouble": "p", "words": [?]}`, words[2]))
+  Drill {
+    known: Known { sounds: [:s, :a, :t, :p], shapes: [:start_blend] },
+    cards: [
+      Card { exercise: :chain(first), taps: [Tap { position: step, place: 1 }], step },
+      Card { exercise: :chain(waiting) },
+    ],
+  }
+}
+
+test "unticking a shape cuts the showing chain before its word, and drops one that begins with it" {
+  step = each(1, 2)
+  var rng = random.new(1), drill = drill_in_a_chain(step)
+  drill.set_known(Known { ..drill.known, shapes: [] }, edit rng)
+  expect drill.cards.size == 1 and drill.cards[0].step == 1
+  expect showing(drill) == ["pat", "sat", "sap", "tap"]
+
+  // A tap stays on a word that's kept, and goes into her record if its word is taken away.
+  expect (drill.cards[0].taps.size, drill.session.words_misread)
+    == if step == 1 { (1, 0) } else { (0, 1) }
+}
+
+test "a chain that had stopped goes on, once a newly ticked shape makes a word fit" {
+  var rng = random.new(1), drill = Drill { known: Known { sounds: [:s, :p, :a, :n], shapes: [] } }
+  drill.add_chain(
+    Trouble { word: Spelling.parse("s.a.p") else panic("not a word"), sound: :s },
+    edit rng,
+  )
+  expect showing(drill) == ["sap", "nap"]
+  drill.set_known(Known { ..drill.known, shapes: [:start_blend] }, edit rng)
+  expect showing(drill) == ["sap", "nap", "snap"]
 }

@@ -28,3 +28,9 @@ pub fn tapped(tab: BrowserTab) -> List<Text> { tab.texts(css(".part[aria-pressed
 pub fn heading(tab: BrowserTab) -> Text { tab.texts(css("main h2")).join(" | ") }
 
 pub fn open_step(tab: BrowserTab, title: Str) { tab.click(role(:tab, title)) }
+
+// How JSON from before there were shapes is written once it has been opened.
+pub fn with_every_shape(saved: Str) -> Text {
+  shapes = `"shapes":["added_s","end_blend","start_blend","two_syllables"]`
+  saved.replace(`},"progress"`, "," + shapes + `},"progress"`)
+}

@@ -1,6 +1,6 @@
 import json
 import test_tabs { BrowserTab, css, open_tab }
-import ./helpers { next, open_shop_pip, open_step, parts }
+import ./helpers { next, open_shop_pip, open_step, parts, with_every_shape }
 
 with test_tabs
 
@@ -171,5 +171,5 @@ test "a record from before the sight words were mended opens with nothing lost" 
   expect parts(tab) == ["Maya", "s", "i", "t", "s"]
   open_step(tab, "Take home")
   expect tab.texts(css(".words li")).sorted() == ["Maya", "l i ck", "l i ck s", "monday"]
-  expect json.encode(stored_roster(tab)) == earlier_roster
+  expect json.encode(stored_roster(tab)) == with_every_shape(earlier_roster)
 }

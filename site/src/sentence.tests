@@ -1,4 +1,5 @@
 import ./known { Known, common_sight_words }
+import ./shapes { WordShape }
 import ./sounds { Sound }
 
 const everything = Known { sounds: Sound.all, sight_words: common_sight_words + ["because"] }
@@ -30,9 +31,16 @@ test "there are new sentences at every later point in the course" {
   expect Set.of(sentences(Known { sounds: Sound.all[..taught].list() }, 8)).size == 8
 }
 
+test "there are new sentences all through the course for a child who has no shape" {
+  known = Known { sounds: Sound.all[..each(5..=Sound.all.size)].list(), shapes: [] }
+  expect Set.of(sentences(known, 8)).size == 8
+}
+
 test "a sentence is always found if she has the words for one, however other words are favored" {
   // Without sight words, the only article is "an", which few words can follow.
-  whole = Vocabulary(each(everything, Known { sounds: Sound.all }))
+  whole = Vocabulary(
+    each(everything, Known { sounds: Sound.all }, Known { sounds: Sound.all, shapes: [] })
+  )
   all_words = whole.words()
   var rng = random.new(1)
   for _ in 0..150 {
@@ -107,7 +115,8 @@ test "every sight word that can be ticked is used in some sentence" {
   expect unused == []
 }
 
-// A child with few sounds or many, and sight words of every kind, who can read a way of quoting.
+// A child with few sounds or many, any shapes, and sight words of every kind, who can read a way of
+// quoting.
 fn child_who_can_quote(edit rng: Rng) -> Known {
   taught = [0, 4, 6, 12, 26, Sound.all.size][rng.below(6)]
   var known = Known { sounds: Sound.all[..taught].list() }
@@ -121,6 +130,7 @@ fn child_who_can_quote(edit rng: Rng) -> Known {
 
   for text in "{quoting} {speaker}".words() { known.set_sight_word(text, true) }
   known.names = rng.sample([Text("Maya"), "Pam", "I"], rng.below(2))
+  known.shapes = rng.sample(WordShape.all, rng.below(5))
   known
 }
 

@@ -1,5 +1,6 @@
 import ./known { common_sight_words }
-import ./sounds { Sound }
+import ./shapes { WordShape }
+import ./sounds { Group, Sound }
 
 fn texts(known: Known) -> List<Text> { Vocabulary(known).words().map(word => word.text()).sorted() }
 
@@ -54,4 +55,27 @@ test "each sight word and name is offered once, and no others are" (picks: List<
   }
 
   expect texts(known) == choices.filter(text => chosen.has(text)).map(text => Text(text)).sorted()
+}
+
+test "a word needs every one of its shapes, and so does a name" {
+  sounds = Group.first.sounds()
+  plain = texts(Known { sounds, shapes: [] })
+  expect plain.size == 23 and texts(Known { sounds }).size == 39
+  for (shapes, more) in [
+    ([WordShape.added_s].list(), "naps pats sits taps tips"),
+    ([WordShape.end_blend].list(), "ant pant past"),
+    ([WordShape.start_blend].list(), "Stan snap snip span spat spin"),
+  ] {
+    expect texts(Known { sounds, shapes }).filter(text => not plain.has(text)).join(" ") == more
+  }
+
+  expect texts(Known { sounds, shapes: [:added_s, :start_blend] }).has("snaps")
+}
+
+test "a listed word with an untaught shape is read whole, and isn't offered to chains" {
+  known = Known { sounds: Sound.all, sight_words: ["and"], names: ["Stan"], shapes: [] }
+  vocabulary = Vocabulary(known)
+  expect vocabulary.words().filter(word => word.text() is "and" | "Stan")
+    == [:sight("Stan"), :sight("and")]
+  expect not vocabulary.spellings().any(word => word.text() == "and")
 }
