@@ -2,7 +2,7 @@
 import json
 import test_tabs { BrowserTab, css, open_tab }
 import ./bank
-import ./helpers { heading, next, open_shop_pip, open_step, parts }
+import ./helpers { heading, next, open_shop_pip, open_step, open_with_every_shape, parts }
 import ./sounds
 
 with test_tabs
@@ -24,7 +24,7 @@ fn distance(a: [Text], b: [Text]) -> Int {
 }
 
 test "through a session full of stumbles, every part is taught and every link is one change" {
-  tab = open_tab("/")
+  tab = open_with_every_shape()
   for label in ["Tick all up to here: Next sounds", "sh as in ship", "ch as in chick", "the"] {
     tab.click(label)
   }

@@ -88,7 +88,10 @@ spec fn has_gone_all_the_way(links: Chain, known: Known) -> Bool {
 
 pub Drill is Json
 
+// This is what a saved reader with no drill has always meant, so it has every shape.
 pub fn Drill.new() -> Drill { Drill {} }
+
+pub fn Drill.for_new_child() -> Drill { Drill { known: Known { shapes: [] } } }
 
 // A sentence that has no taps is replaced, so that newly ticked sounds are used at once.
 pub fn Drill.set_known(edit self, known: Known, edit rng: Rng) {

@@ -4,12 +4,20 @@ import test_tabs { BrowserTab, css, open_tab, role, wait }
 // With sh, o, p and i, the only sentence is "Shop, Pip!", and the only other words are "ship",
 // "pip" and "pop". So a test can know what every card will be.
 pub fn open_shop_pip() -> BrowserTab {
-  tab = open_tab("/")
+  tab = open_with_every_shape()
   for sound in ["sh as in ship", "o as in octopus", "p as in pig", "i as in insect"] {
     tab.click(sound)
   }
 
   tab.click("Start reading")
+  tab
+}
+
+pub const shape_boxes = ["Added s", "End blend", "Start blend", "Two syllables"]
+
+pub fn open_with_every_shape() -> BrowserTab {
+  tab = open_tab("/")
+  for box in shape_boxes { tab.click(box) }
   tab
 }
 
@@ -19,6 +27,22 @@ pub fn next(tab: BrowserTab, times: Int = 1) {
     tab.click(css("#next"))
     wait(1s)
   }
+}
+
+pub fn enter(tab: BrowserTab, field: Str, text: Str) {
+  tab.type(field, text)
+  tab.press("enter")
+}
+
+pub fn pick(tab: BrowserTab, item: Str) {
+  tab.click(css("#readers"))
+  tab.click(css("[role^=menuitem]", text: item))
+}
+
+pub fn enter_name(tab: BrowserTab, item: Str, name: Str) {
+  pick(tab, item)
+  tab.type(css("dialog input"), name)
+  tab.click("Save")
 }
 
 pub fn parts(tab: BrowserTab) -> List<Text> { tab.texts(css(".stage .part")) }

@@ -1,18 +1,7 @@
 import test_tabs { BrowserTab, css, open_tab, role }
-import ./helpers { heading, next, open_shop_pip, open_step }
+import ./helpers { enter_name, heading, next, open_shop_pip, open_step, pick }
 
 with test_tabs
-
-fn pick(tab: BrowserTab, item: Str) {
-  tab.click(css("#readers"))
-  tab.click(css("[role^=menuitem]", text: item))
-}
-
-fn enter_name(tab: BrowserTab, item: Str, name: Str) {
-  pick(tab, item)
-  tab.type(css("dialog input"), name)
-  tab.click("Save")
-}
 
 fn current(tab: BrowserTab) -> Text { tab.name_of(css("#readers")) }
 
@@ -55,7 +44,7 @@ test "removing asks first, and removing the last child leaves a fresh page" {
   expect heading(tab) == "Sentence 1 of 8"
   pick(tab, "Remove this reader")
   tab.click(role(:button, "Remove"))
-  expect tab.texts(css(".count")) == ["0 words to sound out"]
+  expect tab.texts(css(".count")) == ["0 words to sound out"] and tab.count(css(":checked")) == 0
 }
 
 test "the child who was asked about is removed, though another tab has chosen another" {

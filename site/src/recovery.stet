@@ -26,7 +26,11 @@ fn mend(edit reader: Tree) {
   _ = reader.remove_at(["drill", "cards"])
   if reader.get("drill") is some(rest) and is_drill(rest.json()) { return }
 
-  _ = reader.remove("drill")
+  afresh = json.parse(json.encode(Drill.for_new_child())).tree() catch _ {
+    panic("a drill is JSON")
+  }
+
+  _ = reader.put("drill", afresh)
   _ = reader.put("unreadable_drill", :text(text))
 }
 

@@ -30,16 +30,25 @@ spec fn has_drill_of(roster: Roster, reader: Reader) -> Bool {
 
 pub Roster is Json
 
-pub fn Roster.new() -> Roster { Roster {} }
+pub fn Roster.new() -> Roster {
+  claim result.current.drill.known == Known { shapes: [] }
+
+  Roster { current: new_child(1) }
+}
+
+fn new_child(id: Int, name: Str = "") -> Reader {
+  Reader { id, name, drill: Drill.for_new_child() }
+}
 
 // Only the reader that the page starts with can be without a name.
 pub fn Reader.label(self) -> Text {
   if @name.is_empty() { "Reader 1" } else { @name }
 }
 
-// This lasts until something is ticked for her again.
+// This lasts until she's given a sound or a word again. Shapes are left out, since a child who lost
+// her drill before there were any has all four.
 pub fn Reader.has_lost_her_drill(self) -> Bool {
-  @unreadable_drill is not none and @drill.known == Known {}
+  @unreadable_drill is not none and @drill.known == Known { shapes: @drill.known.shapes }
 }
 
 // They're in the order in which they were added.
@@ -52,14 +61,14 @@ spec fn has_record(roster: Roster, reader: Reader) -> Bool {
 }
 
 pub fn Roster.add(edit self, name: Str) {
-  // No child's record is lost, and the new child starts with no sounds and an id of her own.
+  // No child's record is lost, and the new child starts with nothing ticked and an id of her own.
   claim every reader in old (@others + [@current]) {
     has_record(self, reader) and reader.id != @current.id
   }
 
-  claim @current.name == name and @current.drill.known == Known {}
+  claim @current.name == name and @current.drill.known == Known { shapes: [] }
 
-  newcomer = Reader { id: @unused_id(), name }
+  newcomer = new_child(@unused_id(), name: name)
   @others.push(replace(edit @current, newcomer))
 }
 
@@ -103,7 +112,12 @@ pub fn Roster.remove(edit self, id: Int) {
   // Hers is erased, and her id is never given out again.
   claim @current.id != id and @others.all(reader => reader.id != id) and @highest_removed_id >= id
 
+  // If she was the only one, a new child takes her place.
+  claim if old @current.id == id and old @others.is_empty() {
+    @current.drill.known == Known { shapes: [] }
+  }
+
   @highest_removed_id = max(@highest_removed_id, id)
   @others.retain(reader => reader.id != id)
-  if @current.id == id { @current = @others.pop() else Reader { id: @unused_id() } }
+  if @current.id == id { @current = @others.pop() else new_child(@unused_id()) }
 }

@@ -20,7 +20,7 @@ test "Back, in a tab that missed a change of reader, doesn't give one child's re
   roster.add("Omar")
   save_unheard(tab, roster)
   tab.click("Back")
-  expect stored_roster(tab).current.drill.known == Known {}
+  expect stored_roster(tab).current.drill.known == Known { shapes: [] }
 }
 
 test "a press in a tab that has fallen behind changes no record, and the tab catches up" {

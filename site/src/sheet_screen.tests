@@ -1,5 +1,5 @@
 import test_tabs { BrowserTab, css, open_tab, wait }
-import ./helpers { heading, next, open_shop_pip, open_step }
+import ./helpers { heading, next, open_shop_pip, open_step, open_with_every_shape }
 
 with test_tabs
 
@@ -9,7 +9,7 @@ fn words_on_page(tab: BrowserTab) -> List<Text> { tab.texts(css(".words li")).so
 fn figures(tab: BrowserTab) -> List<Text> { tab.texts(css(".figures dd")) }
 
 fn read_a_full_session() -> BrowserTab {
-  tab = open_tab("/")
+  tab = open_with_every_shape()
   for label in ["Tick all up to here: More vowel teams", "the", "a", "Start reading"] {
     tab.click(label)
   }

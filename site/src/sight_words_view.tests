@@ -1,12 +1,7 @@
 import test_tabs { BrowserTab, css, open_tab }
-import ./helpers { next, open_step, parts }
+import ./helpers { enter, next, open_step, open_with_every_shape, parts }
 
 with test_tabs
-
-fn enter(tab: BrowserTab, field: Str, text: Str) {
-  tab.type(field, text)
-  tab.press("enter")
-}
 
 test "a child's own name and words make a sentence" {
   tab = open_tab("/")
@@ -57,7 +52,7 @@ test "unticking a sight word takes it off the card that's showing" {
 }
 
 fn open_with_first_six(boxes: [Text], typed: Str) -> BrowserTab {
-  tab = open_tab("/")
+  tab = open_with_every_shape()
   tab.click("Tick all up to here: First sounds")
   for box in boxes { tab.click(box) }
   enter(tab, "Other sight words", typed)
@@ -93,7 +88,7 @@ test "a sight word that no sentence has a place for is quoted whole, with a hear
 
 test "a word that's only for chains is quoted in its sounds, once it's on her list" {
   set_time_limit(120s)
-  tab = open_tab("/")
+  tab = open_with_every_shape()
   tab.click("Tick all up to here: More vowel teams")
   enter(tab, "Other sight words", "down")
   expect comes_to_quotation(tab, "down")

@@ -129,11 +129,13 @@
   font-size: 2rem;
 }
 
-.sight-count {
+.sight-count,
+.shape-count {
   margin-top: -0.75rem;
 }
 
 .sight-count,
+.shape-count,
 .another {
   justify-self: center;
 }
@@ -193,7 +195,8 @@
     font-size: 1.25rem;
   }
 
-  .sight-count {
+  .sight-count,
+  .shape-count {
     margin-top: 0;
     font-size: inherit;
   }

@@ -3,6 +3,8 @@ import icons { Icon }
 import random
 import ./saved
 import ./sentence { Sentence, Token }
+import ./shapes { WordShape }
+import ./shapes_view { WordShapes }
 import ./sight_words_view { SightWords }
 import ./sounds { Group, Sound }
 import ./steps
@@ -20,6 +22,7 @@ pub view SoundsScreen() {
         <p>"The child is only asked to sound out words that are built from the ones you tick."</p>
       </hgroup>
       for group in Group.all { <GroupOfSounds group={group}/> }
+      <WordShapes/>
       <SightWords/>
     </div>
     <Preview/>
@@ -89,6 +92,9 @@ view Preview() {
     </p>
     <button class="link sight-count" on.click={Window.scroll_to("sight-words")}>
       if @sight_count == 0 { "Add sight words" } else { "and {@sight_count} known by sight" }
+    </button>
+    <button class="link shape-count" on.click={Window.scroll_to("word-shapes")}>
+      "{saved.taught.shapes.size} of {WordShape.all.size} word shapes"
     </button>
     if @sample is some(line) {
       <p class="sample">

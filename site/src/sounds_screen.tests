@@ -1,12 +1,12 @@
 import json
 import test_tabs { css, open_tab, wait }
-import ./helpers { next, open_shop_pip, open_step }
+import ./helpers { next, open_shop_pip, open_step, open_with_every_shape }
 import ./roster { Roster }
 
 with test_tabs
 
 test "the first sentence appears once there are sounds enough for one" {
-  tab = open_tab("/")
+  tab = open_with_every_shape()
   expect tab.texts(css(".count")) == ["0 words to sound out"]
   for label in ["a as in apple", "t as in tent"] { tab.click(label) }
   expect tab.texts(css(".count")) == ["1 word to sound out"] and tab.count(css(".sample")) == 0
@@ -55,7 +55,7 @@ test "a sound that was tapped is flagged, until its word is read right in a late
 }
 
 test "the preview can show another sentence" {
-  tab = open_tab("/")
+  tab = open_with_every_shape()
   tab.click("Tick all up to here: Letter teams")
   first = tab.texts(css(".sample"))
   tab.click("Show another")

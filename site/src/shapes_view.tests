@@ -1,0 +1,199 @@
+import test_tabs { BrowserTab, css, open_tab, wait }
+import ./helpers {
+  enter, enter_name, heading, next, open_step, parts, pick, shape_boxes, tapped, with_every_shape,
+}
+
+with test_tabs
+
+const first_six = "Tick all up to here: First sounds"
+
+fn open_with(labels: [Str]) -> BrowserTab {
+  tab = open_tab("/")
+  for label in labels { tab.click(label) }
+  tab
+}
+
+fn ticked(tab: BrowserTab) -> List<Text> {
+  shape_boxes.filter(box => tab.is_checked(box)).map(box => Text(box))
+}
+
+// The words in some part of the page, in small letters and with no punctuation.
+fn words_in(tab: BrowserTab, within: Str) -> List<Text> {
+  drawn = tab.texts(css("{within} .word"))
+  drawn.map(text => text.lower_ascii().bytes.filter(byte => byte is 'a'..='z').utf8_lossy())
+}
+
+fn words_in_sentences(tab: BrowserTab, count: Int) -> Set<Text> {
+  open_step(tab, "Read")
+  var seen = Set<Text>()
+  for _ in 0..count {
+    for word in words_in(tab, ".stage") { seen.add(word) }
+    tab.click("Skip")
+  }
+
+  open_step(tab, "Sounds")
+  seen
+}
+
+fn skip_to(tab: BrowserTab, word: Str) {
+  open_step(tab, "Read")
+  for _ in 0..300 {
+    if tab.count(css(".stage .word[aria-label={word}]")) > 0 { return }
+    tab.click("Skip")
+  }
+
+  panic("{word} never came up")
+}
+
+test "a new child has no shape ticked, and each box ticks only itself" {
+  tab = open_tab("/")
+  expect tab.is_visible("Which word shapes have been taught?") and ticked(tab) == []
+  for box in shape_boxes {
+    tab.click(box)
+    expect ticked(tab) == [box] and tab.is_visible("1 of 4 word shapes")
+    tab.click(box)
+  }
+}
+
+test "ticking and unticking whole groups of sounds leaves the shapes alone" {
+  tab = open_with(["End blend", "Tick all up to here: More vowel teams"])
+  expect ticked(tab) == ["End blend"]
+  tab.click("Untick these: More vowel teams")
+  expect ticked(tab) == ["End blend"]
+}
+
+test "sentences have only the shapes that are ticked" {
+  set_time_limit(120s)
+  tab = open_with([first_six])
+  plain = words_in_sentences(tab, 60)
+  expect plain.has("sat") and not ["stan", "ant", "naps"].any(word => plain.has(word))
+  tab.click("Added s")
+  with_s = words_in_sentences(tab, 60)
+  expect with_s.has("naps") and not ["snaps", "ants"].any(word => with_s.has(word))
+}
+
+test "a chain stops when no word of her shapes fits" {
+  tab = open_with(["s as in sun", "a as in apple", "t as in tent", "p as in pig"])
+  skip_to(tab, "tap")
+  tab.click("p in tap")
+  next(tab, times: 5)
+  expect tab.texts(css(".links li")) == ["tap", "sap", "sat", "pat", "at"]
+  expect tab.has_text(css(".caption"), "No other word fits")
+}
+
+test "a name with an unticked shape is read whole, until the shape is ticked" {
+  tab = open_with([first_six])
+  enter(tab, "Names", "Stan")
+  skip_to(tab, "Stan")
+  expect tab.texts(css(".stage [data-shape=whole_word]")) == ["Stan"]
+  tab.click("sight word Stan")
+  next(tab)
+  expect heading(tab) == "Sentence 2 of 8"
+
+  open_step(tab, "Sounds")
+  tab.click("Start blend")
+  skip_to(tab, "Stan")
+  expect tab.texts(css(".stage [aria-label=Stan] .part")) == ["S", "t", "a", "n"]
+  expect tab.count(css("[data-shape=whole_word]")) == 0
+}
+
+test "unticking a shape midway takes its words off the card, the warm-up and the take-home page" {
+  set_time_limit(120s)
+  is_unticked = each(true, false)
+  tab = open_with([first_six, "Start blend", "Start reading"])
+  next(tab, times: 4)  // The take-home page needs secure words to carry a shaky one.
+  skip_to(tab, "spat")
+  tab.click("p in spat")
+  next(tab)
+  expect words_in(tab, ".stage") == ["spat"]
+  if is_unticked {
+    open_step(tab, "Sounds")
+    tab.click("Start blend")
+    open_step(tab, "Read")
+    expect heading(tab) == "Sentence 6 of 8" and tab.is_disabled("Back")
+    expect not words_in(tab, ".stage").any(word => word.first_bytes(2) is "sp" | "st" | "sn")
+  }
+
+  wait(24h)
+  tab.reload()
+  expect words_in(tab, ".stage").has("spat") == not is_unticked
+  open_step(tab, "Take home")
+  expect tab.is_visible("Print") and words_in(tab, ".paper").has("spat") == not is_unticked
+}
+
+test "yells and spell are ways of quoting only once their shapes are ticked" {
+  set_time_limit(120s)
+  (box, verb, other) = each(("Added s", "yells", "spell"), ("Start blend", "spell", "yells"))
+  tab = open_with(["Tick all up to here: More vowel teams"])
+  enter(tab, "Other sight words", "because")
+  expect tab.texts(css(".waiting"))
+    == ["“because” is waiting for a sentence. Ticking “said” lets it in."]
+  tab.click(box)
+  expect tab.count(css(".waiting")) == 0
+  for _ in 0..4 {
+    skip_to(tab, "because")
+    expect words_in(tab, ".stage").has(verb) and not words_in(tab, ".stage").has(other)
+    tab.click("Skip")
+  }
+}
+
+// The page saved this before there were shapes, at the second word of a chain from "spat".
+const earlier_roster =
+  `{"current":{"id":1,"name":"","drill":{"known":{"sounds":["s","a","t","p","i","n"],`
+    + `"sight_words":[],"names":[]},"progress":{"session":1,"words":{`
+    + `"an":{"is_shaky":false,"session":1,"missed":[]},`
+    + `"ant":{"is_shaky":false,"session":1,"missed":[]},`
+    + `"spat":{"is_shaky":true,"session":1,"missed":["p"]}}},"session":{"day":"2027-03-01",`
+    + `"stickers":["🐜"],"sentences_seen":["An ant sat.","An ant spat."],"words_read":4,`
+    + `"words_misread":1},"cards":[{"exercise":{"chain":{"trouble":"p","words":[`
+    + `{"sounds":["s","p","a","t"],"is_name":false},{"sounds":["s","p","a","n"],"is_name":false},`
+    + `{"sounds":["p","a","n"],"is_name":false},{"sounds":["p","a","t"],"is_name":false},`
+    + `{"sounds":["s","a","t"],"is_name":false},{"sounds":["s","a","p"],"is_name":false}]}},`
+    + `"taps":[{"position":1,"place":3}],"step":1}]}},"others":[],"highest_removed_id":0}`
+
+test "a child from before there were shapes has all four, and one who's added has none" {
+  tab = open_tab("/")
+  tab.store(:local, "readers", earlier_roster)
+  tab.reload()
+  expect ticked(tab).size == 4
+  open_step(tab, "Read")
+  expect parts(tab) == ["s", "p", "a", "n"] and tapped(tab) == ["n"]
+  for _ in 0..2 { tab.click("a in span") }
+  expect tab.stored(:local, "readers") == with_every_shape(earlier_roster)
+
+  enter_name(tab, "Add a reader", "Ada")
+  expect ticked(tab) == []
+  pick(tab, "Reader 1")
+  tab.click("End blend")
+  tab.reload()
+  expect ticked(tab) == ["Added s", "Start blend", "Two syllables"]
+  pick(tab, "Ada")
+  expect ticked(tab) == []
+}
+
+test "a child who starts afresh has no shape, and one who already had is still warned" {
+  tab = open_tab("/")
+  (roster, shapes) = each(
+    (`{"current":{"id":1,"drill":{"known":{"sounds":["ew"]}}}}`, 0),
+    (`{"current":{"id":1,"drill":{"known":{"sounds":[]}},"unreadable_drill":"0"}}`, 4),
+    (`{oops`, 0),
+  )
+  tab.store(:local, "readers", roster)
+  tab.reload()
+  expect ticked(tab).size == shapes and tab.has_text(css(".alert"), "started afresh")
+}
+
+test "the preview leads to the boxes and doesn't cover them, on a desktop or a phone" {
+  set_time_limit(120s)
+  tab = open_with([first_six])
+  for width in [1280, 360] {
+    tab.resize(width, 740)
+    tab.click("0 of 4 word shapes")
+    wait(2s)
+    preview = tab.bounding_box(css(".preview"))
+    for box in tab.bounding_boxes(css(".shape")) {
+      expect box.y >= 0.0 and box.y + box.height <= 740.0
+      expect box.x + box.width <= preview.x or box.y + box.height <= preview.y
+    }
+  }
+}
