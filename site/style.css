@@ -92,6 +92,17 @@ button.big {
   font-size: 1.1rem;
 }
 
+/* This sits on the corner of a sound's or a shape's box. */
+.shaky.flag {
+  position: absolute;
+  inset: -0.6rem auto auto -0.2rem;
+  padding-inline: 0.45rem;
+  border-radius: 1rem;
+  background: var(--stumble);
+  color: var(--foreground);
+  font-size: 0.7rem;
+}
+
 main > .alert {
   margin-bottom: 1.5rem;
 }

@@ -1,6 +1,9 @@
 // The boxes for the word shapes that have been taught.
+import ./readiness
 import ./saved
 import ./shapes { WordShape }
+
+live progress = saved.reader.drill.so_far().progress
 
 pub view WordShapes() {
   <section id="word-shapes" class="word-shapes" aria-label="Word shapes">
@@ -28,6 +31,14 @@ view ShapeBox(shape: WordShape) {
     <strong>{shape.title}</strong>
     <span id="about-{shape.name}" class="about">
       <span class="examples">{shape.examples}</span>
+      if saved.taught.shapes.has(shape) {
+        tally = readiness.tally(shape, saved.taught, @progress)
+        <small>"{tally.secure} secure, {tally.shaky} shaky"</small>
+        if tally.is_shaky() { <span class="shaky flag">"shaky"</span> }
+      } else {
+        gained = readiness.words_gained(shape, saved.taught)
+        <small>{gained.with_noun("more word", "more words")}</small>
+      }
     </span>
   </label>
 }

@@ -1,7 +1,9 @@
+import json
 import test_tabs { BrowserTab, css, open_tab, wait }
 import ./helpers {
   enter, enter_name, heading, next, open_step, parts, pick, shape_boxes, tapped, with_every_shape,
 }
+import ./word { Spelling, Word }
 
 with test_tabs
 
@@ -16,6 +18,10 @@ fn open_with(labels: [Str]) -> BrowserTab {
 fn ticked(tab: BrowserTab) -> List<Text> {
   shape_boxes.filter(box => tab.is_checked(box)).map(box => Text(box))
 }
+
+fn figures(tab: BrowserTab) -> List<Text> { tab.texts(css(".shape small")) }
+
+fn marked(tab: BrowserTab) -> List<Text> { tab.texts(css(".shape:has(.shaky) strong")) }
 
 // The words in some part of the page, in small letters and with no punctuation.
 fn words_in(tab: BrowserTab, within: Str) -> List<Text> {
@@ -119,6 +125,10 @@ test "unticking a shape midway takes its words off the card, the warm-up and the
   expect words_in(tab, ".stage").has("spat") == not is_unticked
   open_step(tab, "Take home")
   expect tab.is_visible("Print") and words_in(tab, ".paper").has("spat") == not is_unticked
+
+  open_step(tab, "Sounds")
+  if is_unticked { tab.click("Start blend") }
+  expect figures(tab)[2].ends_with(" secure, 1 shaky")
 }
 
 test "yells and spell are ways of quoting only once their shapes are ticked" {
@@ -196,4 +206,48 @@ test "the preview leads to the boxes and doesn't cover them, on a desktop or a p
       expect box.x + box.width <= preview.x or box.y + box.height <= preview.y
     }
   }
+}
+
+test "an unticked box says how many more words it would give her" {
+  tab = open_with([first_six])
+  expect tab.texts(css(".count")) == ["23 words to sound out"]
+  expect figures(tab) == ["5 more words", "3 more words", "6 more words", "0 more words"]
+  tab.click("Added s")
+  expect tab.texts(css(".count")) == ["28 words to sound out"]
+  expect figures(tab) == ["0 secure, 0 shaky", "4 more words", "7 more words", "0 more words"]
+  for box in shape_boxes[1..] { tab.click(box) }
+  expect tab.texts(css(".count")) == ["39 words to sound out"]
+}
+
+// Puts a card of these words ahead of her, and leaves the rest of her drill as it is.
+fn show_words(tab: BrowserTab, divided: [Str]) {
+  open_step(tab, "Read")
+  words = divided.map(word => Word.sounded(Spelling.parse(word) else panic("not a word")))
+  cards = json.parse(json.fill(`[{"exercise": {"warm_up": ?}}]`, words)).tree()
+  var roster = json.parse(tab.stored(:local, "readers") else panic("nothing was saved")).tree()
+  expect roster.put_at(["current", "drill", "cards"], cards)
+  tab.store(:local, "readers", roster.json())
+}
+
+test "a shape is marked shaky while its shaky words outnumber the secure ones" {
+  tab = open_with([first_six, "Added s", "Start blend"])
+  show_words(tab, ["s.p.i.n", "s.p.a.t", "S.t.a.n", "s.n.a.p"])
+  for part in ["p in spin", "p in spat"] { tab.click(part) }
+  next(tab)
+  open_step(tab, "Sounds")
+  expect figures(tab)[2] == "2 secure, 2 shaky" and marked(tab) == []
+
+  // This tap counts, though Next isn't pressed.
+  show_words(tab, ["s.n.a.p.s"])
+  tab.click("n in snaps")
+  open_step(tab, "Sounds")
+  expect figures(tab) == ["0 secure, 1 shaky", "4 more words", "2 secure, 3 shaky", "0 more words"]
+  expect marked(tab) == ["Start blend"]
+
+  open_step(tab, "Read")
+  next(tab)
+  show_words(tab, ["s.p.a.n"])
+  next(tab)
+  open_step(tab, "Sounds")
+  expect figures(tab)[2] == "3 secure, 3 shaky" and marked(tab) == []
 }

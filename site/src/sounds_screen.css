@@ -92,16 +92,6 @@
   font-weight: 400;
 }
 
-.shaky {
-  position: absolute;
-  inset: -0.6rem auto auto -0.2rem;
-  padding-inline: 0.45rem;
-  border-radius: 1rem;
-  background: var(--stumble);
-  color: var(--foreground);
-  font-size: 0.7rem;
-}
-
 .preview {
   position: sticky;
   top: 1.5rem;

@@ -74,7 +74,7 @@ view Tile(sound: Sound) {
     />
     <span class="letters">{sound.label()}</span>
     <span class="example"><span>{sound.picture}</span>{sound.example}</span>
-    if @shaky_sounds.has(sound) { <span class="shaky">"shaky"</span> }
+    if @shaky_sounds.has(sound) { <span class="shaky flag">"shaky"</span> }
   </label>
 }
 
