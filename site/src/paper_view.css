@@ -97,6 +97,11 @@ li {
   border-radius: 1em;
 }
 
+/* On a crowded page, the drawing gives up the room that this line takes. */
+.paper:has(.shapes-to-watch) .drawing {
+  min-height: 2.5em;
+}
+
 footer {
   display: grid;
   gap: 0.3em;

@@ -1,7 +1,9 @@
 // The take-home page itself, which looks the same on the screen as on paper.
 import locale
 import ./drill { Drill }
+import ./readiness { shaky_shapes }
 import ./sentence { Sentence, Token }
+import ./shapes { WordShape }
 import ./sheet { Sheet }
 import ./sounds { Sound }
 import ./word_view { MarkedWord }
@@ -28,7 +30,10 @@ pub view Paper(name: Str, ended: Drill, chosen: Sheet) {
     if not chosen.sentences.is_empty() { <Sentences lines={chosen.sentences}/> }
     <h3>"Draw the silliest thing that you read"</h3>
     <div class="drawing"></div>
-    <NoteForHome to_watch={missed_on_page(ended, chosen)}/>
+    <NoteForHome
+      to_watch={missed_on_page(ended, chosen)}
+      shapes_to_watch={shaky_shapes(ended.known, ended.progress)}
+    />
   </article>
 }
 
@@ -51,7 +56,7 @@ view Sentences(lines: [Sentence]) {
   </ul>
 }
 
-view NoteForHome(to_watch: [Sound]) {
+view NoteForHome(to_watch: [Sound], shapes_to_watch: [WordShape]) {
   <footer>
     <p>
       <strong>"For the grown-up at home. "</strong>
@@ -62,6 +67,12 @@ view NoteForHome(to_watch: [Sound]) {
       <p class="to-watch">
         <strong>"Sounds to watch: "</strong>
         {to_watch.map(sound => sound.description()).join(", ")}
+      </p>
+    }
+    if not shapes_to_watch.is_empty() {
+      <p class="shapes-to-watch">
+        <strong>"Shapes to watch: "</strong>
+        {shapes_to_watch.map(shape => shape.title).join(", ")}
       </p>
     }
   </footer>

@@ -28,3 +28,11 @@ pub fn tally(shape: WordShape, known: Known, progress: Progress) -> Tally {
     shaky: words.count(word => progress.is_shaky(word)),
   }
 }
+
+// They're in the order of the boxes.
+pub fn shaky_shapes(known: Known, progress: Progress) -> List<WordShape> {
+  // Nobody at home is told to watch a shape that she hasn't been taught.
+  claim every shape in result { known.shapes.has(shape) }
+
+  WordShape.all.filter(shape => tally(shape, known, progress).is_shaky())
+}

@@ -229,7 +229,7 @@ fn show_words(tab: BrowserTab, divided: [Str]) {
   tab.store(:local, "readers", roster.json())
 }
 
-test "a shape is marked shaky while its shaky words outnumber the secure ones" {
+test "a shape is marked, and sent home, while its shaky words outnumber the secure ones" {
   tab = open_with([first_six, "Added s", "Start blend"])
   show_words(tab, ["s.p.i.n", "s.p.a.t", "S.t.a.n", "s.n.a.p"])
   for part in ["p in spin", "p in spat"] { tab.click(part) }
@@ -243,6 +243,8 @@ test "a shape is marked shaky while its shaky words outnumber the secure ones" {
   open_step(tab, "Sounds")
   expect figures(tab) == ["0 secure, 1 shaky", "4 more words", "2 secure, 3 shaky", "0 more words"]
   expect marked(tab) == ["Start blend"]
+  open_step(tab, "Take home")
+  expect tab.texts(css(".shapes-to-watch")) == ["Shapes to watch: Start blend"]
 
   open_step(tab, "Read")
   next(tab)
@@ -250,4 +252,6 @@ test "a shape is marked shaky while its shaky words outnumber the secure ones" {
   next(tab)
   open_step(tab, "Sounds")
   expect figures(tab)[2] == "3 secure, 3 shaky" and marked(tab) == []
+  open_step(tab, "Take home")
+  expect tab.is_visible("Print") and tab.count(css(".shapes-to-watch")) == 0
 }

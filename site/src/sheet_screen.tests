@@ -1,5 +1,10 @@
+import json
 import test_tabs { BrowserTab, css, open_tab, wait }
 import ./helpers { heading, next, open_shop_pip, open_step, open_with_every_shape }
+import ./known { Known, common_sight_words }
+import ./progress { Progress }
+import ./sounds { Sound }
+import ./vocabulary { Vocabulary }
 
 with test_tabs
 
@@ -122,4 +127,54 @@ test "the page has the session's date, even when it's printed on a later day" {
   wait(72h)
   tab.click("Stop early")
   expect tab.texts(css(".paper hgroup p")) == ["Mar 1, 2027"]
+}
+
+// Her secure words are long, so that sentences wrap. She missed every sound of all the others.
+fn open_crowded_page(name: Str) -> BrowserTab {
+  known = Known {
+    sounds: Sound.all,
+    sight_words: common_sight_words,
+    names: ["Alexandria-Josephine"],
+  }
+
+  var progress = Progress()
+  for i, entry in Vocabulary(known).entries {
+    if entry.word is :sight(_)
+        or entry.role == :helper
+        or (entry.word.text().size >= 6 and i % 3 == 0) {
+      progress.note_right(entry.word)
+    } else {
+      progress.note_misread(entry.word, entry.word.sounds())
+    }
+  }
+
+  drill = json.fill(
+    `{"known": ?, "progress": ?, "session": {"day": "2027-03-01", "stickers": ?}}`,
+    known,
+    progress,
+    List.filled(8, Text("⭐")),
+  )
+  roster =
+    json.fill(`{"current": {"id": 1, "name": ?, "drill": ?}}`, name, json.parse(drill).tree())
+  tab = open_tab("/")
+  tab.store(:local, "readers", roster)
+  open_step(tab, "Take home")
+  tab
+}
+
+test "a crowded page names all four shapes in order, and still fits one sheet" {
+  set_time_limit(120s)
+  tab = open_crowded_page("Alexandria Wolfeschlegel")
+  expect tab.texts(css(".shapes-to-watch"))
+    == ["Shapes to watch: Added s, End blend, Start blend, Two syllables"]
+  var tallest = 0.0
+  for _ in 0..20 {
+    tab.set_printing(true)
+    tallest = max(tallest, tab.bounding_box(css(".sentences")).height)
+    expect tab.bounding_box(css(".page")).height <= 950.0
+    tab.set_printing(false)
+    tab.click("Shuffle the page")
+  }
+
+  expect tallest > 260.0  // One of those pages had two sentences that wrapped.
 }
