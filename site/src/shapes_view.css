@@ -8,7 +8,7 @@
 .shapes {
   display: grid;
   grid-template-columns: repeat(2, minmax(0, 1fr));
-  gap: 0.8rem 0.55rem;
+  gap: 1.1rem 0.55rem;
 }
 
 .shape {
@@ -31,6 +31,10 @@
   border: 2px solid var(--sound-mark);
   background: color-mix(in srgb, var(--sound-mark) 9%, var(--paper));
   box-shadow: 0 3px 0 var(--sound-mark);
+}
+
+.shape strong {
+  grid-column: 2;
 }
 
 .about {
