@@ -1,6 +1,5 @@
 // Chooses what goes on the take-home page.
 import random { Rng }
-import ./known { Known }
 import ./progress { Progress }
 import ./sentence { Sentence }
 import ./vocabulary { Vocabulary }
@@ -13,17 +12,16 @@ const max_sentences = 4
 
 pub data Sheet { words: List<Word>, sentences: List<Sentence> }
 
-pub fn Sheet.new(known: Known, progress: Progress, edit rng: Rng) -> Sheet {
-  claim every word in result.words { known.can_read(word) }
+pub fn Sheet.new(vocabulary: Vocabulary, progress: Progress, edit rng: Rng) -> Sheet {
+  claim every word in result.words { vocabulary.known.can_read(word) }
   claim is_mostly_secure(result.words, progress)
-  claim is_full(result.words, Vocabulary(known).words(), progress)
+  claim is_full(result.words, vocabulary.words(), progress)
   claim every line in result.sentences {
     every token in line.tokens {
-      known.can_read(token.word) and progress.is_secure(token.word)
+      vocabulary.known.can_read(token.word) and progress.is_secure(token.word)
     }
   }
 
-  vocabulary = Vocabulary(known)
   words = mix(vocabulary.words(), progress, edit rng)
   secure = vocabulary.only(word => progress.is_secure(word))
   Sheet { words, sentences: sentences_from(secure, edit rng) }

@@ -1,3 +1,4 @@
+import ./known { Known }
 import ./sounds { Sound }
 
 const taught = Known { sounds: Sound.all[..12].list() }
@@ -14,7 +15,7 @@ fn progress_with(secure: Int, shaky: Int) -> Progress {
 
 fn sheet_for(progress: Progress) -> Sheet {
   var rng = random.new(1)
-  Sheet(taught, progress, edit rng)
+  Sheet(Vocabulary(taught), progress, edit rng)
 }
 
 test "there's one shaky word for every three secure ones, up to four and sixteen" {
@@ -48,7 +49,7 @@ test "this session's words come before older ones" {
 
 test "a word is left off once one of its sounds is unticked" {
   var rng = random.new(1)
-  sheet = Sheet(Known { sounds: [:p, :i, :n, :a] }, progress_with(4, 0), edit rng)
+  sheet = Sheet(Vocabulary(Known { sounds: [:p, :i, :n, :a] }), progress_with(4, 0), edit rng)
   expect sheet.words.map(word => word.text()).sorted() == ["Nan", "Pip"]
 }
 

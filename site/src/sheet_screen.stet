@@ -6,6 +6,7 @@ import ./paper_view { Paper }
 import ./saved
 import ./sheet { Sheet }
 import ./steps
+import ./vocabulary { Vocabulary }
 
 pub view SheetScreen() {
   var shuffles = 0
@@ -42,7 +43,7 @@ pub view SheetScreen() {
 // The seed is fixed, so that coming back to this screen gives the same page.
 fn sheet_for(ended: Drill, shuffles: Int) -> Sheet {
   var rng = random.stream(ended.progress.session, shuffles)
-  Sheet(ended.known, ended.progress, edit rng)
+  Sheet(Vocabulary(ended.known), ended.progress, edit rng)
 }
 
 fn read_again() {
