@@ -52,6 +52,8 @@ pub type Drill {
   }
   // Skipping, ticking and starting afresh never make a word secure.
   claim every pub method except [advance] { secures_nothing(old @progress, @progress) }
+  // However the reading goes, it never ticks or unticks a sound or a shape.
+  claim every pub method except [set_known] { @known == old @known }
   // A word that's in her record stays there, from one session to the next.
   claim every pub method { forgets_nothing(old @progress, @progress) }
 
