@@ -70,6 +70,12 @@ pub fn Card.has_more_steps(self) -> Bool {
   @exercise is :chain(chain) and @step + 1 < chain.words.size
 }
 
+// The chain that Next would finish, if it's worth sending home.
+pub fn Card.finished_clean_chain(self) -> Chain? {
+  :chain(links) = @exercise else return none
+  if links.words.size >= 2 and not @has_more_steps() and @taps.is_empty() { links } else { none }
+}
+
 // What's left of the card for a child who knows only `known`. A chain that loses the word that's
 // being read goes back to the last one that it keeps, which is read afresh.
 pub fn Card.readable_part(self, known: Known) -> Card? {

@@ -10,7 +10,7 @@ import ./progress { Progress, forgets_nothing }
 import ./sentence
 import ./sounds { Sound }
 import ./vocabulary { Vocabulary }
-import ./word { Word }
+import ./word { Spelling, Word }
 
 pub const sentences_in_a_session = 8
 const max_warm_up_words = 5
@@ -24,6 +24,8 @@ pub data Session {
   sentences_seen: List<Text> = [],
   words_read: Int = 0,
   words_misread: Int = 0,
+  // The last chain of two words or more that she read to its end, with no tap left on it.
+  clean_chain: Chain? = none,
 }
 
 pub fn Session.is_complete(self) -> Bool { @stickers.size >= sentences_in_a_session }
@@ -41,6 +43,7 @@ pub type Drill {
   // Nor one that splits a team. A saved word doesn't come through `Spelling.of`, and is checked
   // only by this.
   claim every card in @cards { card.exercise.keeps_teams_whole() }
+  claim if @session.clean_chain is some(links) { Exercise.chain(links).keeps_teams_whole() }
   // A chain is always at one of its words.
   claim every card in @cards {
     if card.exercise is :chain(links) { card.step < links.words.size }
@@ -186,6 +189,7 @@ pub fn Drill.advance(edit self, edit rng: Rng) {
 
   @remove_card()
   if card.exercise is :sentence(read) { @session.stickers.push(read.sticker) }
+  if card.finished_clean_chain() is some(links) { @session.clean_chain = links }
   troubles = card.troubles()
   for done, trouble in troubles {
     invariant if chains_go_on(old @cards, old @known) { chains_go_on(@cards, @known) }
@@ -227,6 +231,13 @@ pub fn Drill.so_far(self) -> Drill {
   var stopped = copy self
   stopped.set_card_aside()
   stopped
+}
+
+// The words of the take-home page's chain, if it has one. Something may have been unticked since
+// she read them, so they stop before the first that she can't sound out now.
+pub fn Drill.chain_for_home(self) -> List<Spelling> {
+  part = @session.clean_chain?.readable_part(@known) else return []
+  if part.words.size >= 2 { part.words } else { [] }
 }
 
 // A tapped word counts as misread, but the card's other words may never have been read at all.

@@ -1,4 +1,4 @@
-import ./helpers { with_every_shape }
+import ./helpers { chain_of, with_every_shape }
 import ./shapes { WordShape, has_shape }
 import ./sounds { Group }
 import ./word { Spelling }
@@ -335,4 +335,98 @@ test "a chain that had stopped goes on, once a newly ticked shape makes a word f
   expect showing(drill) == ["sap", "nap"]
   drill.set_known(Known { ..drill.known, shapes: [:start_blend] }, edit rng)
   expect showing(drill) == ["sap", "nap", "snap"]
+}
+
+fn sent_home(drill: Drill) -> List<Text> {
+  drill.so_far().chain_for_home().map(word => word.text())
+}
+
+// She knows every sound, and has just been shown the first word of this chain.
+fn drill_at_chain(trouble: Sound, divided: [Str]) -> Drill {
+  var drill = Drill { known: Known { sounds: Sound.all } }
+  drill.add_card(:chain(chain_of(trouble, divided)))
+  drill
+}
+
+test "a chain goes home only once Next is pressed on its last word" {
+  var rng = random.new(1), drill = drill_at_chain(:a, ["P.a.t", "s.a.t", "s.a.p"])
+  for _ in 0..3 {
+    expect sent_home(drill) == []
+    drill.advance(edit rng)
+  }
+
+  expect sent_home(drill) == ["Pat", "sat", "sap"]
+  drill.resume(tuesday, edit rng)
+  expect sent_home(drill) == []
+}
+
+test "a tap that's left on any word of a chain keeps it from going home" {
+  var rng = random.new(1), drill = drill_at_chain(:a, ["P.a.t", "s.a.t", "s.a.p"])
+  (position, times) = (each(0..3), each(1, 2))
+  for step in 0..3 {
+    if step == position {
+      for _ in 0..times { drill.toggle(Tap { position, place: 0 }) }
+    }
+
+    drill.advance(edit rng)
+  }
+
+  expect sent_home(drill).size == if times == 1 { 0 } else { 3 }
+}
+
+test "the chain for home stops before a word that's been unticked, until it's ticked again" {
+  var rng = random.new(1)
+  var drill = drill_at_chain(:a, ["t.a.p", "s.a.p", "s.a.t", "s.p.a.t", "p.a.t"])
+  for _ in 0..5 { drill.advance(edit rng) }
+  everything = copy drill.known
+  for (known, expected) in [
+    (Known { ..everything, shapes: [] }, "tap sap sat"),
+    (Known { ..everything, shapes: [], sight_words: ["spat"] }, "tap sap sat"),
+    (Known { sounds: [:t, :a, :p] }, ""),  // Only "tap" is left.
+    (Known { sounds: [:s, :a, :p] }, ""),
+    (everything, "tap sap sat spat pat"),
+  ] {
+    drill.set_known(known, edit rng)
+    drill = json.decode<Drill>(json.encode(drill))
+    expect sent_home(drill).join(" ") == expected
+  }
+}
+
+// The model never looks at a card's taps or its chain. It notes each word that Next is pressed on.
+test "over several sessions, the chain for home agrees with a plain log of the presses" {
+  var rng = random.new(each(1..=6)), drill = drill_knowing([:s, :a, :t, :p, :e, :d], edit rng)
+  var read = List<Text>(), expected = List<Text>(), changes = 0
+  var places = List<Int>(), has_tap_left = false
+  for _ in 0..250 {
+    choice = if drill.cards.is_empty() { 19 } else { rng.below(19) }
+    is_chain = choice < 19 and drill.cards[0].exercise is :chain(_)
+    if choice < (if is_chain { 2 } else { 8 }) {
+      place = rng.below(2)
+      drill.toggle(Tap { position: read.size, place })
+      if places.has(place) { places.retain(other => other != place) } else { places.push(place) }
+      continue
+    }
+
+    is_card_over = choice >= 18 or not is_chain or read.size + 1 == showing(drill).size
+    if choice == 19 {
+      drill.start_session(tuesday, edit rng)
+      expected = []
+    } else if choice == 18 {
+      drill.skip(edit rng)
+    } else {
+      if is_chain { read.push(showing(drill)[read.size]) }
+      has_tap_left = has_tap_left or not places.is_empty()
+      drill.advance(edit rng)
+      if is_card_over and read.size >= 2 and not has_tap_left {
+        expected = copy read
+        changes += 1
+      }
+    }
+
+    places.clear()
+    if is_card_over { (read, has_tap_left) = ([], false) }
+    expect sent_home(drill) == expected
+  }
+
+  expect changes >= 3
 }
