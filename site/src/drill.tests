@@ -392,6 +392,15 @@ test "the chain for home stops before a word that's been unticked, until it's ti
   }
 }
 
+test "a saved chain for home is read back only if its words are well divided" {
+  var rng = random.new(1), drill = drill_at_chain(:i, ["h.i.p", "h.i.p.s"])
+  for _ in 0..2 { drill.advance(edit rng) }
+  text = json.encode(Drill { ..drill, cards: [] })
+  expect sent_home(json.decode<Drill>(text.replace(`"h","i","p","s"`, `"sh","i","p"`)))
+    == ["hip", "ship"]
+  expect json.try_decode<Drill>(text.replace(`"h","i","p","s"`, `"s","h","i","p"`)) is none
+}
+
 // The model never looks at a card's taps or its chain. It notes each word that Next is pressed on.
 test "over several sessions, the chain for home agrees with a plain log of the presses" {
   var rng = random.new(each(1..=6)), drill = drill_knowing([:s, :a, :t, :p, :e, :d], edit rng)

@@ -17,14 +17,21 @@ pub fn read_roster(text: Str) -> Roster? {
   json.try_decode<Roster>(tree.json())
 }
 
-// Cards are only what was about to be read, so they go first. If that isn't enough, her drill is
-// put by.
+// Cards are only what was about to be read, and her record has the words of the chain for home.
+// So whichever of those is damaged goes first. If that isn't enough, her drill is put by.
 fn mend(edit reader: Tree) {
   text = reader.get("drill")?.json() else return
   if is_drill(text) { return }
 
-  _ = reader.remove_at(["drill", "cards"])
-  if reader.get("drill") is some(rest) and is_drill(rest.json()) { return }
+  for (drops_cards, drops_chain) in [(true, false), (false, true), (true, true)] {
+    var rest = copy reader
+    if drops_cards { _ = rest.remove_at(["drill", "cards"]) }
+    if drops_chain { _ = rest.remove_at(["drill", "session", "clean_chain"]) }
+    if rest.get("drill") is some(drill) and is_drill(drill.json()) {
+      reader = rest
+      return
+    }
+  }
 
   afresh = json.parse(json.encode(Drill.for_new_child())).tree() catch _ {
     panic("a drill is JSON")

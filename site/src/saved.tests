@@ -128,6 +128,31 @@ test "damage anywhere in a child's drill costs no other child, and in a card cos
   }
 }
 
+test "damage in the chain for home costs only that chain, and damage in a card doesn't cost it" {
+  tab = open_shop_pip()
+  tab.click("Sh in shop")
+  next(tab, times: 4)  // That's the sentence, and then "shop", "ship" and "pip".
+  tab.click("i in Pip")
+  whole = stored_roster(tab).current.drill
+  expect whole.chain_for_home().size == 3 and whole.cards.size == 1
+
+  (text, ship) = (json.encode(stored_roster(tab)), `["sh","i","p"]`)
+  for (in_chain, is_card_damaged) in [
+    (`["sh","i","p","h"]`, false),  // It's two sounds from "shop".
+    (`["sh","ew","p"]`, false),     // There's no such sound.
+    (`["sh","ew","p"]`, true),
+    (ship, true),
+  ] {
+    step = if is_card_damaged { `"step":-1` } else { `"step":0` }
+    damaged = text.replace(ship, in_chain).replace(`"step":0`, step)
+    kept = (read_roster(damaged) else panic("nothing was kept")).current.drill
+    clean_chain = if in_chain == ship { copy whole.session.clean_chain } else { none }
+    expect kept.session == drill.Session { ..whole.session, clean_chain }
+    expect (kept.known, kept.progress) == (whole.known, whole.progress)
+    expect kept.cards == if is_card_damaged { [] } else { whole.cards }
+  }
+}
+
 test "a child whose own drill can't be read is told apart, and its text is kept" {
   tab = open_shop_pip()
   var roster = stored_roster(tab)
