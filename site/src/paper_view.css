@@ -45,6 +45,7 @@ hgroup p {
 }
 
 ul,
+ol,
 li {
   margin: 0;
   padding: 0;
@@ -57,17 +58,44 @@ li {
   gap: 0.3em 0.5em;
 }
 
-.words li {
+.words li,
+.link {
   display: flex;
   justify-content: center;
   padding-block: 0.08em;
   border: 0.06em dashed transparent;
   border-radius: 0.35em;
+}
+
+.words li {
   font-size: 2em;
 }
 
-.words .shaky {
+.words .shaky,
+.chain .shaky {
   border-color: #78716c;
+}
+
+.chain {
+  display: flex;
+  flex-wrap: wrap;
+  row-gap: 0.5em;
+}
+
+/* The bank's widest chain fits one line of the paper. On a phone it wraps, and stops shrinking. */
+.chain li {
+  display: flex;
+  align-items: baseline;
+  font-size: max(1.7em, 1rem);
+}
+
+.link {
+  padding-inline: 0.12em;
+}
+
+.arrow {
+  margin-inline: 0.15em;
+  font-size: 0.65em;
 }
 
 .sentences li {

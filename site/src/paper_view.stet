@@ -1,14 +1,18 @@
 // The take-home page itself, which looks the same on the screen as on paper.
 import locale
 import ./drill { Drill }
+import ./progress { Progress }
 import ./readiness { shaky_shapes }
 import ./sentence { Sentence, Token }
 import ./shapes { WordShape }
 import ./sheet { Sheet }
 import ./sounds { Sound }
+import ./word { Spelling, Word }
 import ./word_view { MarkedWord }
 
 pub view Paper(name: Str, ended: Drill, chosen: Sheet) {
+  links = ended.chain_for_home()
+
   <article class="paper light" aria-label="Take-home page">
     <header>
       <hgroup>
@@ -27,6 +31,7 @@ pub view Paper(name: Str, ended: Drill, chosen: Sheet) {
         </li>
       }
     </ul>
+    if not links.is_empty() { <ChainRow links={links} progress={ended.progress}/> }
     if not chosen.sentences.is_empty() { <Sentences lines={chosen.sentences}/> }
     <h3>"Draw the silliest thing that you read"</h3>
     <div class="drawing"></div>
@@ -40,6 +45,21 @@ pub view Paper(name: Str, ended: Drill, chosen: Sheet) {
 fn missed_on_page(ended: Drill, chosen: Sheet) -> List<Sound> {
   missed = chosen.words.flat_map(word => ended.progress.missed_in(word))
   Sound.all.filter(sound => missed.has(sound))
+}
+
+view ChainRow(links: [Spelling], progress: Progress) {
+  <h3>"Change one sound at a time"</h3>
+  <ol class="chain">
+    for i, spelling in links key i {
+      word = Word.sounded(spelling)
+      <li>
+        if i > 0 { <span class="arrow" aria-hidden="true">"→"</span> }
+        <span class="link" class.shaky={progress.is_shaky(word)}>
+          <MarkedWord token={Token { word }} missed={progress.missed_in(word)}/>
+        </span>
+      </li>
+    }
+  </ol>
 }
 
 view Sentences(lines: [Sentence]) {

@@ -45,7 +45,8 @@ test "the page has the secure words, and the shaky one with its missed sound mar
   tab.click("Stop early")
   expect figures(tab) == ["1", "5", "1"]
   expect words_on_page(tab) == ["P i p", "p i p", "sh i p", "sh o p"]
-  expect tab.texts(css(".shaky")) == ["sh o p"] and tab.texts(css(".part.missed")) == ["sh"]
+  expect tab.texts(css(".words .shaky")) == ["sh o p"]
+  expect tab.texts(css(".words .part.missed")) == ["sh"]
   expect tab.texts(css(".mix")) == ["The page has 3 secure words and 1 shaky one."]
   expect tab.texts(css(".to-watch")) == ["Sounds to watch: sh as in ship"]
   expect tab.texts(css(".earned")) == ["🛒"]
