@@ -141,6 +141,23 @@ footer p {
   line-height: 1.35;
 }
 
+/* The chain gets its room from the gaps and the drawing, so a page that fits without it still does. */
+.paper:has(.chain) h3 {
+  margin-block: 0.5em 0.2em;
+}
+
+.paper:has(.chain) .drawing {
+  min-height: 1.5em;
+}
+
+.paper:has(.chain) footer {
+  margin-top: 0.5em;
+}
+
+.paper:has(.chain) footer p {
+  margin: 0;
+}
+
 @media print {
   /* This is a little less than fits on either Letter or A4. */
   .paper {

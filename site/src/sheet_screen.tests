@@ -1,6 +1,7 @@
 import json
 import test_tabs { BrowserTab, css, open_tab, wait }
-import ./helpers { heading, next, open_shop_pip, open_step, open_with_every_shape }
+import ./chain { Chain }
+import ./helpers { chain_of, heading, next, open_shop_pip, open_step, open_with_every_shape }
 import ./known { Known, common_sight_words }
 import ./progress { Progress }
 import ./sounds { Sound }
@@ -131,7 +132,7 @@ test "the page has the session's date, even when it's printed on a later day" {
 }
 
 // Her secure words are long, so that sentences wrap. She missed every sound of all the others.
-fn open_crowded_page(name: Str) -> BrowserTab {
+fn open_crowded_page(name: Str, clean_chain: Chain? = none) -> BrowserTab {
   known = Known {
     sounds: Sound.all,
     sight_words: common_sight_words,
@@ -150,10 +151,11 @@ fn open_crowded_page(name: Str) -> BrowserTab {
   }
 
   drill = json.fill(
-    `{"known": ?, "progress": ?, "session": {"day": "2027-03-01", "stickers": ?}}`,
+    `{"known": ?, "progress": ?, "session": {"day": "2027-03-01", "stickers": ?, "clean_chain": ?}}`,
     known,
     progress,
     List.filled(8, Text("⭐")),
+    clean_chain,
   )
   roster =
     json.fill(`{"current": {"id": 1, "name": ?, "drill": ?}}`, name, json.parse(drill).tree())
@@ -178,4 +180,52 @@ test "a crowded page names all four shapes in order, and still fits one sheet" {
   }
 
   expect tallest > 260.0  // One of those pages had two sentences that wrapped.
+}
+
+fn long_chain() -> Chain {
+  chain_of(:r, [
+    "t.r.i.ck.s", "b.r.i.ck.s", "b.r.i.ck", "b.r.i.ng", "b.r.i.ng.s_bugs", "r.i.ng.s_bugs",
+  ])
+}
+
+// A search of the bank found none wider, in DejaVu Sans.
+fn widest_chain() -> Chain {
+  chain_of(:m, ["ch.i.m.p.s", "ch.o.m.p.s", "ch.o.m.p", "ch.a.m.p", "c.a.m.p", "c.a.m.p.s"])
+}
+
+test "a crowded page still fits one sheet with a long chain, which takes one line" {
+  set_time_limit(120s)
+  tab = open_crowded_page(
+    "Alexandria Wolfeschlegel",
+    clean_chain: each(long_chain(), widest_chain()),
+  )
+  expect tab.count(css(".words li")) == 20 and tab.count(css(".sentences li")) == 4
+  expect tab.count(css(".to-watch")) == 1
+  expect tab.texts(css(".shapes-to-watch"))
+    == ["Shapes to watch: Added s, End blend, Start blend, Two syllables"]
+  var tallest = 0.0
+  for _ in 0..10 {
+    tab.set_printing(true)
+    tallest = max(tallest, tab.bounding_box(css(".sentences")).height)
+    links = tab.bounding_boxes(css(".chain .link"))
+    expect links.size == 6 and links.all(box => box.y == links[0].y)
+    expect tab.bounding_box(css(".page")).height <= 950.0
+    tab.set_printing(false)
+    tab.click("Shuffle the page")
+  }
+
+  expect tallest > 260.0  // One of those pages had two sentences that wrapped.
+}
+
+test "on a phone the chain wraps between its words, and none is cut off" {
+  set_time_limit(120s)
+  tab = open_crowded_page("Ada", clean_chain: each(long_chain(), widest_chain()))
+  for width in [390, 320] {
+    tab.resize(width, 740)
+    (row, links) = (tab.bounding_box(css(".chain")), tab.bounding_boxes(css(".chain .link")))
+    expect links.size == 6 and links[5].y >= links[0].y + links[0].height
+    expect links.all(box => box.x >= row.x and box.x + box.width <= row.x + row.width)
+    expect links.all(box => (box.height - links[0].height).abs() < 1.0)
+    expect not tab.overflows_horizontally(css("html, .paper, .chain .link, .chain .word"))
+  }
 }
