@@ -23,8 +23,12 @@
 
 html {
   background: var(--desk);
-  /* A ligature would run the two letters of ff together. */
-  font-variant-ligatures: none;
+}
+
+/* A ligature would run ff or fi together, and take the dot off the i. This can't just be inherited,
+   since each `font` shorthand turns ligatures back on. */
+* {
+  font-variant-ligatures: none !important;
 }
 
 .page {

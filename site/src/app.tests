@@ -2,7 +2,7 @@
 import json
 import test_tabs { BrowserTab, css, open_tab }
 import ./bank
-import ./helpers { heading, next, open_shop_pip, open_step, open_with_every_shape, parts }
+import ./helpers { chain_of, heading, next, open_shop_pip, open_step, open_with_every_shape, parts }
 import ./sounds
 
 with test_tabs
@@ -157,5 +157,42 @@ test "the bank's longest words fit the card on any screen, in a chain or in a li
         expect pieces.all(box => box.x >= card.x and box.x + box.width <= card.x + card.width)
       }
     }
+  }
+}
+
+// A test can't see a letter's shape, but a ligature is narrower than the letters that it joins. So
+// each word here is measured against one that has the same letters in an order that can't be
+// joined.
+test "f isn't run together with i or with f in a chain's links" {
+  set_time_limit(120s)
+  tab = open_tab("/")
+  for words in [["f.i.n.f.i.n", "n.i.f.n.i.f"], ["u.ff.u.ff.u", "f.u.f.u.f.u.f"]] {
+    var widths = List<F64>()
+    for word in words {
+      show_exercise(tab, json.fill(`{"chain": ?}`, chain_of(:f, [word])))
+      expect tab.texts(css(".links li")) == [word.replace(".", "")]
+      widths.push(tab.bounding_box(css(".links li")).width)
+    }
+
+    expect (widths[0] - widths[1]).abs() < 0.1
+  }
+}
+
+test "nor are two f's run together in a word on a card, or on the take-home page" {
+  set_time_limit(120s)
+  tab = open_tab("/")
+  tab.store(
+    :local,
+    "readers",
+    `{"current": {"id": 1, "drill": {"known": {"sight_words": ["uffuffu", "fufufuf"]},`
+      + `"session": {"day": "2027-03-01"},`
+      + `"cards": [{"exercise": {"warm_up": [{"sight": "uffuffu"}, {"sight": "fufufuf"}]}}]}}}`,
+  )
+  open_step(tab, "Read")
+  on_card = tab.bounding_boxes(css(".stage .part"))
+  next(tab)
+  open_step(tab, "Take home")
+  for boxes in [on_card, tab.bounding_boxes(css(".words .part"))] {
+    expect boxes.size == 2 and (boxes[0].width - boxes[1].width).abs() < 0.1
   }
 }

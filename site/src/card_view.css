@@ -45,6 +45,8 @@ h2 {
   padding: 0;
   list-style: none;
   font: clamp(0.9rem, 2.5vw, 1.35rem) / 1.3 var(--font-reading);
+  /* At this size, two f's would still seem to touch. */
+  letter-spacing: 0.06em;
 }
 
 /* Each link overlaps the next a little, as those of a paper chain do. */
