@@ -59,6 +59,36 @@ pub type Drill {
   claim every pub method except [set_known] { @known == old @known }
   // A word that's in her record stays there, from one session to the next.
   claim every pub method { forgets_nothing(old @progress, @progress) }
+  // Only Next and a new session change which chain goes home.
+  claim every pub method except [advance, start_session, resume] {
+    @session.clean_chain == old @session.clean_chain
+  }
+  // No word goes home in a chain unless she has read it in this session.
+  claim every pub method {
+    if has_read_her_chains(old @session, old @cards, old @progress) {
+      has_read_her_chains(@session, @cards, @progress)
+    }
+  }
+
+// She has read all of the chain for home in this session, and any other as far as she has got.
+spec fn has_read_her_chains(session: Session, cards: [Card], progress: Progress) -> Bool {
+  (if session.clean_chain is some(links) { has_read(links, links.words.size, progress) })
+    and every card in cards {
+      if card.exercise is :chain(links) { has_read(links, card.step, progress) }
+    }
+}
+
+spec fn has_read(links: Chain, count: Int, progress: Progress) -> Bool {
+  every i, word in links.words {
+    if i < count { progress.is_from_this_session(:sounded(word)) }
+  }
+}
+
+spec fn keeps_this_session(before: Progress, after: Progress) -> Bool {
+  every word: Word {
+    if before.is_from_this_session(word) { after.is_from_this_session(word) }
+  }
+}
 
 spec fn secures_nothing(before: Progress, after: Progress) -> Bool {
   every word: Word {
@@ -127,6 +157,9 @@ fn worth_keeping(card: Card, known: Known) -> Card? {
 
 // Goes on with today's session, or starts one if the last was on another day.
 pub fn Drill.resume(edit self, today: time.Date, edit rng: Rng) {
+  claim @session.clean_chain
+    == if old @session.day == today { old @session.clean_chain } else { none }
+
   if @session.day != today { @start_session(today, edit rng) } else { @deal(edit rng) }
 }
 
@@ -136,6 +169,8 @@ pub fn Drill.needs_resuming(self, today: time.Date) -> Bool {
 }
 
 pub fn Drill.start_session(edit self, today: time.Date, edit rng: Rng) {
+  claim @session.clean_chain is none and has_read_her_chains(@session, @cards, @progress)
+
   @set_card_aside()
   @cards.clear()
   @progress.begin_session()
@@ -173,13 +208,34 @@ pub fn Drill.advance(edit self, edit rng: Rng) {
     every trouble in read.troubles() { has_chain_for(@cards, trouble) }
   }
 
+  // A chain goes home just if this was the last of its two or more words, and it has no tap.
+  claim if (old @cards).first() is some(read)
+      and read.exercise is :chain(links)
+      and 1 <= read.step == links.words.size - 1
+      and read.taps == [] {
+    @session.clean_chain == links
+  } else {
+    @session.clean_chain == old @session.clean_chain
+  }
+
   card = copy (@cards.first() else return)
   readings = card.readings()
   for done, reading in readings {
     // This keeps the proof quick.
     invariant has_noted_stumbles(@progress, readings[..done])
+    invariant keeps_this_session(old @progress, @progress)
+    invariant every earlier in readings[..done] { @progress.is_from_this_session(earlier.word) }
+    invariant every word: Word {
+      if @progress.is_secure(word) and not (old @progress).is_secure(word) {
+        is_read_right(word, readings)
+      }
+    }
 
     @note(reading)
+  }
+
+  prove if card.exercise is :chain(links) {
+    @progress.is_from_this_session(:sounded(links.words[card.step]))
   }
 
   if card.has_more_steps() {
@@ -194,6 +250,9 @@ pub fn Drill.advance(edit self, edit rng: Rng) {
   for done, trouble in troubles {
     invariant if chains_go_on(old @cards, old @known) { chains_go_on(@cards, @known) }
     invariant every earlier in troubles[..done] { has_chain_for(@cards, earlier) }
+    invariant if has_read_her_chains(old @session, old @cards, old @progress) {
+      has_read_her_chains(@session, @cards, @progress)
+    }
 
     @add_chain(trouble, edit rng)
   }
@@ -226,6 +285,7 @@ pub fn Drill.skip(edit self, edit rng: Rng) {
 pub fn Drill.so_far(self) -> Drill {
   claim result.known == @known and secures_nothing(@progress, result.progress)
   claim forgets_nothing(@progress, result.progress)
+  claim result.session.clean_chain == @session.clean_chain
   claim if @cards.first() is some(read) { has_noted_stumbles(result.progress, read.readings()) }
 
   var stopped = copy self
@@ -236,6 +296,19 @@ pub fn Drill.so_far(self) -> Drill {
 // The words of the take-home page's chain, if it has one. Something may have been unticked since
 // she read them, so they stop before the first that she can't sound out now.
 pub fn Drill.chain_for_home(self) -> List<Spelling> {
+  claim result.size != 1 and every word in result { @known.can_read(:sounded(word)) }
+  claim match @session.clean_chain {
+    some(links) => links.words.starts_with(result)
+    none => result.is_empty()
+  }
+
+  // Nothing is left out while she can sound it all out.
+  claim if @session.clean_chain is some(links)
+      and links.words.size >= 2
+      and every word in links.words { @known.can_read(:sounded(word)) } {
+    result == links.words
+  }
+
   part = @session.clean_chain?.readable_part(@known) else return []
   if part.words.size >= 2 { part.words } else { [] }
 }
@@ -243,7 +316,7 @@ pub fn Drill.chain_for_home(self) -> List<Spelling> {
 // A tapped word counts as misread, but the card's other words may never have been read at all.
 fn Drill.set_card_aside(edit self) {
   claim @known == old @known and secures_nothing(old @progress, @progress)
-  claim forgets_nothing(old @progress, @progress)
+  claim forgets_nothing(old @progress, @progress) and keeps_this_session(old @progress, @progress)
   claim if (old @cards).first() is some(read) { has_noted_stumbles(@progress, read.readings()) }
 
   card = copy (@cards.first() else return)
@@ -283,6 +356,9 @@ fn Drill.note(edit self, reading: Reading) {
     if has_stumbled_on(old @progress, word) { has_stumbled_on(@progress, word) }
   }
 
+  claim @progress.is_from_this_session(reading.word)
+    and keeps_this_session(old @progress, @progress)
+
   @session.words_read += 1
   if reading.is_misread {
     @session.words_misread += 1
@@ -296,6 +372,7 @@ fn Drill.add_chain(edit self, trouble: Trouble, edit rng: Rng) {
   proved require @known.can_read(:sounded(trouble.word))
   claim @known == old @known and identical(@progress, old @progress)
   claim @cards.size == old @cards.size + 1 and @cards[..@cards.size - 1] == old @cards
+  claim @cards[@cards.size - 1].step == 0
   claim @cards[@cards.size - 1].exercise is :chain(links)
     and links.trouble == trouble.sound
     and links.words[0] == trouble.word
@@ -308,6 +385,9 @@ fn Drill.add_chain(edit self, trouble: Trouble, edit rng: Rng) {
 fn Drill.continue_chains(edit self, edit rng: Rng) {
   claim @known == old @known and identical(@progress, old @progress)
   claim chains_go_on(@cards, @known)
+  claim if has_read_her_chains(old @session, old @cards, old @progress) {
+    has_read_her_chains(@session, @cards, @progress)
+  }
 
   for i in 0..@cards.size {
     :chain(links) = @cards[i].exercise else continue
