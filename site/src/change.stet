@@ -90,7 +90,7 @@ pub proof fn one_change_is_heard(from: [Sound], to: [Sound]) {
   prove every place in 0..from.size {
     if is_swap_at(from, to, place) { is_heard_swapped(spoken(from), spoken(to)) }
   } by {
-    swap_is_heard(from, to, place)
+    swap_is_heard(from, to, place)  // The sounds on each side of it are heard as before.
   }
 
   prove every place in 0..to.size {
@@ -103,7 +103,7 @@ pub proof fn one_change_is_heard(from: [Sound], to: [Sound]) {
   prove every place in 0..from.size {
     if is_extra_at(to, from, place) { is_heard_added(spoken(to), spoken(from)) }
   } by {
-    extra_is_heard(to, from, place)
+    extra_is_heard(to, from, place)  // So the words change places.
   }
 }
 
