@@ -38,3 +38,48 @@ All of it was on the built page, in Chromium.
 - Records that the page saved before chains went home, which opened with nothing changed. Two tabs pressing Next at once, full storage, a saved record cut short, and removing a child.
 - Double taps on "Start reading" and "Make the take-home page", dark mode, pasted lists with numbers and punctuation, and 3,000 sight words, with which no press took a second.
 - Reading words.txt for words that aren't said as they're divided.
+
+## 2027-01-09, at 35cf3a5
+
+A second look at the same code, in other places. Three more bugs, of which the first loses an unprinted session, and four more questions. "Case 1" is the first case of TICKET.md, which gives the row tap → sap → sat → pat → at and the figures 1, 7 and 1.
+
+### Bugs
+
+**1. A forgotten browser tab wipes a child's unprinted chain, stickers and figures.**
+
+- Input: do case 1. Add a reader, Ben, tick s, a, t and p for him, and leave that browser tab on Read. The next day, open the page in a new browser tab, go to Take home, and choose the first child from the menu. Never look at the old tab.
+- Right answer: yesterday's page, with its row, its sticker and its figures, which is what the same steps give with no other tab open. The ticket says that her chain stays until a session is started for her, and nobody has started one or even looked at Read.
+- What it did: her page had today's date, no row, no sticker and the figures 0, 0 and 0. Nothing said why, and Back was disabled in both tabs. Her words stayed secure or shaky. Choosing her while on Sounds did the same.
+- This goes beyond question 2 above, where the adult is on Read.
+
+**2. A pasted sight word with a joined fi, fl or ff is misspelled in sentences, and stays joined in the list.**
+
+- Input: tick s, a, t, p, i, n, f and "said". Under Other sight words, paste `ﬁrst ﬂy oﬀ ﬁn`. Those have the single characters U+FB01, U+FB02 and U+FB00, as text copied from a PDF can. Read each word's sentence, and go to Take home.
+- Right answer: *“First!”*, *“Fly!”* and *“Off!”*, with their letters apart, and "fin" in its three sounds. The ticket says to keep letters apart wherever she reads them, and README.md says that they're never joined.
+- What it did: the cards said *“FIrst!”*, *“FLy!”* and *“FIn!”*, each with two capitals, and so did the take-home sentences. The take-home list has all four with their letters joined, and no dot on the i. "Fin" has a heart, though she can sound it out.
+
+**3. In a high-contrast theme, the screen marks every take-home word as shaky, and the sound marks go.**
+
+- Input: turn on forced colors, as Windows' contrast themes do. This was Chromium's emulation of them. Do case 1, and go to Take home.
+- Right answer: only "tap" is in a dashed box, with its p highlighted, and each sound has its dot.
+- What it did: all six words of the list and all five of the row were in dashed boxes, beside a summary that says "5 secure words and 1 shaky one". No word had dots or a highlight. On Read, only a tapped letter has its dot, and that letter turns white on yellow. The page still prints correctly.
+
+### For the owner to decide
+
+Each was seen, and each may be what you want.
+
+1. **Should a second session at the same sitting make a shaky word secure?** Do case 1, finish the session without meeting "tap" again, and press "Start a new session". The warm-up is "tap". Once she reads it, minutes after missing it, the day's page has no shaky word, no chain and no sound to watch.
+2. **Should Back forget a stumble without saying so?** Read a sentence, tap the s in the next, "Pat sat.", and press Back and then Next. The page has 0 words misread, and "sat" is secure. README.md lists this under Limits, but the screen gives no warning.
+3. **Should a typed "dad" or "mom" be the bank's "Dad" or "Mom"?** Tick up to Next sounds and "said", and type "mom dad" under Other sight words. *“Dad!” said Mom* has "Dad" whole, with a heart, while *Tap it, Dad!* has it in three sounds. The take-home list then has both "dad" and "Dad".
+4. **Should initials be one name?** "A.J." becomes two, and she's given *A sat* and *Tap, J!* README.md warns only of a space, as in "Mary Jane".
+
+### What was tried, and held
+
+All of it was on the built page, in Chromium.
+
+- Six random runs of about 400 steps, each with three children over 6 to 13 days, with taps, Next, Skip, Back, reloads and new sessions. After each step, every child's secure and shaky words agreed with a separate model. So did the warm-ups, the figures and the dashed boxes.
+- 220 chains from random words and ticks, against a separate model of one change. Each of the 30 that stopped short had no word to go on to.
+- 469 random children, many with lopsided records. No press took a tenth of a second. Of their 6,316 different sentences, none had the wrong "a" or "an", and 400 were read through.
+- Double taps on Next on phones, where Skip or "Start a new session" can move under the finger. A second tap within a third of a second did nothing. At 360 by 640, one that came 0.55 s after the last Next did start a new session.
+- The bank's widest words on cards 320, 375 and 600 wide, a menu of 31 children on a phone, and a session by keyboard. The arrow keys pass through Read on the way to Take home, so on a later day they end the session, as in the first review's question 2.
+- A name that's typed but not entered before "Start reading" or a change of child, which is kept for the right child. Removing a child while on Read on a later day, which leaves the next child's session alone.
