@@ -67,3 +67,41 @@ pub fn chain_of(trouble: Sound, divided: [Str]) -> Chain {
   words = divided.map(word => Spelling.parse(word) else panic("not a word"))
   json.decode<Chain>(json.fill(`{"trouble": ?, "words": ?}`, trouble, words))
 }
+
+pub const first_row = "tap → sap → sat → pat → at"
+const first_sounds = ["s as in sun", "a as in apple", "t as in tent", "p as in pig"]
+
+// The page gives a word with a space between its parts.
+pub fn joined(tab: BrowserTab, selector: Str) -> List<Text> {
+  tab.texts(css(selector)).map(text => text.replace(" ", ""))
+}
+
+pub fn row(tab: BrowserTab) -> Text { joined(tab, ".chain .link, .chain .arrow").join(" ") }
+
+pub fn figures(tab: BrowserTab) -> List<Text> { tab.texts(css(".figures dd")) }
+
+pub fn start_reading(tab: BrowserTab) {
+  for sound in first_sounds { tab.click(sound) }
+  tab.click("Start reading")
+}
+
+pub fn skip_to(tab: BrowserTab, sentence: Str) {
+  open_step(tab, "Read")
+  while joined(tab, ".stage .word").join(" ") != sentence { tab.click("Skip") }
+}
+
+// Taps a part of the sentence, and moves on to its chain.
+pub fn stumble(tab: BrowserTab, sentence: Str, part: Str) {
+  skip_to(tab, sentence)
+  tab.click(part)
+  next(tab)
+}
+
+pub fn open_after_first_chain() -> BrowserTab {
+  tab = open_tab("/")
+  start_reading(tab)
+  stumble(tab, "Tap, Pat!", "p in tap")
+  next(tab, times: 5)
+  open_step(tab, "Take home")
+  tab
+}

@@ -1,46 +1,18 @@
 // The chain on the take-home page.
 import test_tabs { BrowserTab, css, open_tab }
-import ./helpers { enter_name, heading, next, open_step, parts, pick }
+import ./helpers {
+  enter_name, first_row, heading, joined, next, open_after_first_chain, open_step, parts, pick, row,
+  start_reading, stumble,
+}
 
 with test_tabs
 
 const title = "Change one sound at a time"
-const first_row = "tap → sap → sat → pat → at"
-const first_sounds = ["s as in sun", "a as in apple", "t as in tent", "p as in pig"]
-
-// The page gives a word with a space between its parts.
-fn joined(tab: BrowserTab, selector: Str) -> List<Text> {
-  tab.texts(css(selector)).map(text => text.replace(" ", ""))
-}
-
-fn row(tab: BrowserTab) -> Text { joined(tab, ".chain .link, .chain .arrow").join(" ") }
 
 fn dashed(tab: BrowserTab) -> List<Text> { joined(tab, ".chain .shaky") }
 
 fn has_no_row(tab: BrowserTab) -> Bool {
   tab.is_visible("Print") and not tab.is_visible(title) and tab.count(css(".chain")) == 0
-}
-
-fn start_reading(tab: BrowserTab) {
-  for sound in first_sounds { tab.click(sound) }
-  tab.click("Start reading")
-}
-
-// Taps a part of the sentence, and moves on to its chain.
-fn stumble(tab: BrowserTab, sentence: Str, part: Str) {
-  open_step(tab, "Read")
-  while joined(tab, ".stage .word").join(" ") != sentence { tab.click("Skip") }
-  tab.click(part)
-  next(tab)
-}
-
-fn open_after_first_chain() -> BrowserTab {
-  tab = open_tab("/")
-  start_reading(tab)
-  stumble(tab, "Tap, Pat!", "p in tap")
-  next(tab, times: 5)
-  open_step(tab, "Take home")
-  tab
 }
 
 test "a chain that she read with no tap goes home, and the rest of the page is as it was" {

@@ -1,7 +1,7 @@
 import json
 import test_tabs { BrowserTab, css, open_tab, wait }
 import ./chain { Chain }
-import ./helpers { chain_of, heading, next, open_shop_pip, open_step, open_with_every_shape }
+import ./helpers { chain_of, figures, heading, next, open_shop_pip, open_step, open_with_every_shape }
 import ./known { Known, common_sight_words }
 import ./progress { Progress }
 import ./sounds { Sound }
@@ -11,8 +11,6 @@ with test_tabs
 
 // A word is given with a space between its parts.
 fn words_on_page(tab: BrowserTab) -> List<Text> { tab.texts(css(".words li")).sorted() }
-
-fn figures(tab: BrowserTab) -> List<Text> { tab.texts(css(".figures dd")) }
 
 fn read_a_full_session() -> BrowserTab {
   tab = open_with_every_shape()
