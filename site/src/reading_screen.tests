@@ -1,5 +1,8 @@
-import test_tabs { css, open_tab, wait }
-import ./helpers { heading, next, open_shop_pip, open_step, parts, tapped }
+import test_tabs { BrowserTab, css, open_tab, wait }
+import ./helpers {
+  enter_name, figures, first_row, heading, joined, next, open_after_first_chain, open_shop_pip,
+  open_step, parts, pick, row, skip_to, start_reading, tapped,
+}
 
 with test_tabs
 
@@ -213,4 +216,89 @@ test "no press on a later day goes on with the old session, and its taps aren't 
   tab.click(css(control))
   expect heading(tab) == "Warm-up: shaky words from before" and parts(tab) == ["sh", "o", "p"]
   expect tab.count(css(".earned")) == 0 and tab.is_disabled("Back")
+}
+
+const start_today = "Start today's session"
+
+fn has_button_for_a_card(tab: BrowserTab) -> Bool {
+  tab.is_visible(start_today) and tab.count(css(".stage")) == 0
+}
+
+// A test's clock starts on the first of March.
+fn page_date(tab: BrowserTab) -> List<Text> { tab.texts(css(".paper hgroup p")) }
+
+fn expect_page_of_first_chain(tab: BrowserTab) {
+  open_step(tab, "Take home")
+  expect page_date(tab) == ["Mar 1, 2027"] and row(tab) == first_row
+  expect figures(tab) == ["1", "7", "1"]
+  expect tab.texts(css(".earned")).join("").char_count() == 1
+}
+
+test "her unprinted page outlasts a tab that was left on Read, a look at Read and a reload" {
+  old_tab = open_after_first_chain()
+  enter_name(old_tab, "Name this reader", "Ada")
+  enter_name(old_tab, "Add a reader", "Ben")
+  start_reading(old_tab)
+  old_tab.hide()
+  wait(24h)
+
+  tab = open_tab("/")
+  open_step(tab, each("Take home", "Read", "Sounds"))
+  pick(tab, "Ada")
+  expect_page_of_first_chain(tab)
+  open_step(tab, "Read")
+  tab.reload()
+  expect_page_of_first_chain(tab)
+  old_tab.show()
+  expect has_button_for_a_card(old_tab)
+  expect_page_of_first_chain(tab)
+}
+
+test "on a later day, one press starts today's session" {
+  (step, button) = each(("Read", start_today), ("Sounds", "Start reading"))
+  tab = open_after_first_chain()
+  wait(24h)
+  open_step(tab, "Read")
+  expect has_button_for_a_card(tab) and tab.has_text(css(".notice"), "Mar 1, 2027")
+  tab.click("See the take-home page")
+  expect row(tab) == first_row
+
+  open_step(tab, step)
+  tab.click(button)
+  expect heading(tab) == "Warm-up: shaky words from before" and parts(tab) == ["t", "a", "p"]
+  open_step(tab, "Take home")
+  expect page_date(tab) == ["Mar 2, 2027"] and row(tab) == "" and figures(tab) == ["0", "0", "0"]
+}
+
+test "on the same day, Start reading only goes on with her session" {
+  tab = open_after_first_chain()
+  open_step(tab, "Sounds")
+  tab.click("Start reading")
+  expect heading(tab) == "Sentence 2 of 8"
+  expect_page_of_first_chain(tab)
+}
+
+test "a press on a card that stayed in view overnight only brings up the button" {
+  tab = open_tab("/")
+  start_reading(tab)
+  skip_to(tab, "Tap, Pat!")
+  next(tab)
+  skip_to(tab, "Pat sat.")
+  tab.click("s in sat")
+  wait(24h)
+  tab.click(each("P in Pat", "s in sat", "Practice s", "Skip", "Back"))
+  expect has_button_for_a_card(tab)
+  open_step(tab, "Take home")
+  expect page_date(tab) == ["Mar 1, 2027"] and figures(tab) == ["1", "3", "1"]
+  open_step(tab, "Read")
+  tab.click(start_today)
+  expect heading(tab) == "Warm-up: shaky words from before" and joined(tab, ".word") == ["sat"]
+}
+
+test "a child who has never had a session starts at once" {
+  tab = open_tab("/")
+  for sound in ["s as in sun", "a as in apple", "t as in tent", "p as in pig"] { tab.click(sound) }
+  wait(24h)
+  open_step(tab, "Read")
+  expect heading(tab) == "Sentence 1 of 8" and not tab.is_visible(start_today)
 }
