@@ -59,6 +59,12 @@ pub type Drill {
   claim every pub method except [set_known] { @known == old @known }
   // A word that's in her record stays there, from one session to the next.
   claim every pub method { forgets_nothing(old @progress, @progress) }
+  // A session only ends when another is started, whatever day it is.
+  claim every pub method except [start_session] {
+    if old @session.day is not none {
+      @progress.session == old @progress.session and carries_on(old @session, @session)
+    }
+  }
   // Only Next and a new session change which chain goes home.
   claim every pub method except [advance, start_session, resume] {
     @session.clean_chain == old @session.clean_chain
@@ -69,6 +75,14 @@ pub type Drill {
       has_read_her_chains(@session, @cards, @progress)
     }
   }
+
+// It keeps its date and its stickers, and no figure goes down.
+spec fn carries_on(before: Session, after: Session) -> Bool {
+  after.day == before.day
+    and after.stickers.starts_with(before.stickers)
+    and after.words_read >= before.words_read
+    and after.words_misread >= before.words_misread
+}
 
 // She has read all of the chain for home in this session, and any other as far as she has got.
 spec fn has_read_her_chains(session: Session, cards: [Card], progress: Progress) -> Bool {
