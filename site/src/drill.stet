@@ -169,17 +169,18 @@ fn worth_keeping(card: Card, known: Known) -> Card? {
   if is_untouched_sentence { none } else { card.readable_part(known) }
 }
 
-// Goes on with today's session, or starts one if the last was on another day.
+// Goes on with today's session, or starts her very first.
 pub fn Drill.resume(edit self, today: time.Date, edit rng: Rng) {
-  claim @session.clean_chain
-    == if old @session.day == today { old @session.clean_chain } else { none }
+  claim if old @session.day is none { @session.day == today } else { @session == old @session }
 
-  if @session.day != today { @start_session(today, edit rng) } else { @deal(edit rng) }
+  if not @needs_resuming(today) { return }
+  if @session.day is none { @start_session(today, edit rng) } else { @deal(edit rng) }
 }
 
 // A session has no cards partway through if its saved ones couldn't be read.
 pub fn Drill.needs_resuming(self, today: time.Date) -> Bool {
-  @session.day != today or (@cards.is_empty() and not @session.is_complete())
+  @session.day is none
+    or (@session.day == today and @cards.is_empty() and not @session.is_complete())
 }
 
 pub fn Drill.start_session(edit self, today: time.Date, edit rng: Rng) {

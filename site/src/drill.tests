@@ -95,9 +95,9 @@ test "another day's session warms up with the words that were shaky" {
   var rng = random.new(1), drill = drill_knowing([:s, :a, :t, :p], edit rng)
   drill.advance(edit rng)
   tap_the_a_of_pat(edit drill)
-  drill.resume(monday, edit rng)
+  for day in [monday, tuesday] { drill.resume(day, edit rng) }
   expect drill.session.stickers.size == 1
-  drill.resume(tuesday, edit rng)
+  drill.start_session(tuesday, edit rng)
   expect drill.session.stickers == [] and drill.cards[0].exercise == :warm_up([pat()])
   drill.advance(edit rng)
   expect drill.progress.is_secure(pat()) and drill.session.stickers == []
@@ -343,7 +343,7 @@ fn sent_home(drill: Drill) -> List<Text> {
 
 // She knows every sound, and has just been shown the first word of this chain.
 fn drill_at_chain(trouble: Sound, divided: [Str]) -> Drill {
-  var drill = Drill { known: Known { sounds: Sound.all } }
+  var drill = Drill { known: Known { sounds: Sound.all }, session: Session { day: monday } }
   drill.add_card(:chain(chain_of(trouble, divided)))
   drill
 }
@@ -357,6 +357,8 @@ test "a chain goes home only once Next is pressed on its last word" {
 
   expect sent_home(drill) == ["Pat", "sat", "sap"]
   drill.resume(tuesday, edit rng)
+  expect sent_home(drill) == ["Pat", "sat", "sap"]
+  drill.start_session(tuesday, edit rng)
   expect sent_home(drill) == []
 }
 

@@ -1,5 +1,7 @@
 // The screen that the child reads from, and where the adult taps her stumbles.
 import icons { Icon }
+import locale
+import time
 import ./card { Card }
 import ./card_view { CardView }
 import ./drill { sentences_in_a_session }
@@ -13,7 +15,7 @@ live session = saved.reader.drill.session
 
 pub view ReadingScreen() {
   task resume {
-    restart on saved.reader.id
+    restart on saved.reader.id, saved.session_day
 
     // A tablet may be put away on this screen, and picked up again next week.
     loop {
@@ -23,7 +25,9 @@ pub view ReadingScreen() {
   }
 
   <div class="reading">
-    if saved.reader.drill.cards.first() is some(card) {
+    if saved.earlier_day is some(day) {
+      <EarlierSession day={day}/>
+    } else if saved.reader.drill.cards.first() is some(card) {
       <Stickers/>
       <CardView card={card} sentence_number={@session.stickers.size + 1}/>
       <Controls card={card}/>
@@ -36,6 +40,17 @@ pub view ReadingScreen() {
         <button class="primary big" on.click={steps.go_to(:sounds)}>"Choose sounds"</button>
       </div>
     }
+  </div>
+}
+
+view EarlierSession(day: time.Date) {
+  <div class="notice">
+    <h2>"The last session was on {locale.date(day)}"</h2>
+    <p>"Its take-home page is kept until you start today's, so print it first if you want it."</p>
+    <button class="primary big" on.click={saved.start_today()}>
+      "Start today's session"<Icon name={icons.arrow_right}/>
+    </button>
+    <button class="ghost" on.click={steps.go_to(:take_home)}>"See the take-home page"</button>
   </div>
 }
 

@@ -180,10 +180,10 @@ test "coming back on another day starts a new session" {
   expect heading(tab) == "Sentence 1 of 8" and tab.is_disabled("Back")
 }
 
-test "a page that was left open starts a new session only if the day has changed" {
+test "a page that was left open offers a new session only if the day has changed" {
   tab = open_shop_pip()
   next(tab, times: 2)
-  for (away, expected) in [(10m, "Sentence 3 of 8"), (48h, "Sentence 1 of 8")] {
+  for (away, expected) in [(10m, "Sentence 3 of 8"), (48h, "The last session was on Mar 1, 2027")] {
     tab.hide()
     wait(away)
     tab.show()
@@ -195,7 +195,9 @@ test "a page that stayed in view overnight doesn't lose the new day's reading" {
   tab = open_shop_pip()
   next(tab, times: 2)
   wait(24h)
-  next(tab, times: 3)
+  next(tab)
+  tab.click(start_today)
+  next(tab, times: 2)
   before = heading(tab)
   open_step(tab, "Sounds")
   open_step(tab, "Read")
@@ -211,9 +213,10 @@ test "no press on a later day goes on with the old session, and its taps aren't 
     next(tab)
   }
 
-  wait(24h)
   tab.click(css(".word:first-child .part:first-child"))
+  wait(24h)
   tab.click(css(control))
+  tab.click(start_today)
   expect heading(tab) == "Warm-up: shaky words from before" and parts(tab) == ["sh", "o", "p"]
   expect tab.count(css(".earned")) == 0 and tab.is_disabled("Back")
 }
@@ -293,6 +296,23 @@ test "a press on a card that stayed in view overnight only brings up the button"
   open_step(tab, "Read")
   tab.click(start_today)
   expect heading(tab) == "Warm-up: shaky words from before" and joined(tab, ".word") == ["sat"]
+}
+
+test "a double tap on a card that stayed in view overnight doesn't land on the button" {
+  tab = open_after_first_chain()
+  open_step(tab, "Read")
+  wait(24h)
+  tab.double_click(css(".word:last-child .part:first-child"))
+  expect has_button_for_a_card(tab)
+  expect_page_of_first_chain(tab)
+}
+
+test "Back after a new session on a later day gives back the earlier one's page" {
+  tab = open_after_first_chain()
+  wait(24h)
+  for button in ["Start a new session", "Back"] { tab.click(button) }
+  expect has_button_for_a_card(tab)
+  expect_page_of_first_chain(tab)
 }
 
 test "a child who has never had a session starts at once" {

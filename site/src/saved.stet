@@ -14,6 +14,9 @@ import ./vocabulary { Vocabulary }
 // The earlier states of the drill, for the Back button.
 var history = undo.History<Drill>.new(max_steps: 50)
 
+// The day as it was when Read last looked at the clock.
+var day_seen = local_day()
+
 live slot =
   storage.slot("readers", Roster(), from_text: read_roster, on.outside_change: @history.clear())
 
@@ -23,6 +26,11 @@ pub live taught = @reader.drill.known
 pub live readable = Vocabulary(@taught)
 pub live is_unreadable = @slot.is_unreadable
 pub live can_go_back = @history.can_undo()
+
+pub live session_day = @reader.drill.session.day
+
+// The date of her session, if that isn't today's. Its page may not have been printed yet.
+pub live earlier_day = if @session_day == @day_seen { none } else { @session_day }
 
 pub fn add_reader(name: Text) { change_roster(roster => roster.add(name)) }
 
@@ -50,14 +58,15 @@ pub fn change_known(change: pure fn(edit Known)) {
   })
 }
 
-// Goes on with today's session, or starts one.
+// Goes on with today's session, or starts her very first. Any tab may call this unasked, so it
+// never ends one.
 pub fn resume() {
   // Saving now would clear the warning before anyone had seen it, and there's nothing to go on
   // with.
   if @is_unreadable { return }
 
   today = local_day()
-  if @reader.drill.session.day != today { @history.clear() }
+  @day_seen = today
   if not @reader.drill.needs_resuming(today) { return }
   change_drill((drill, rng) => drill.resume(today, edit rng))
 }
@@ -68,21 +77,38 @@ pub fn start_session() {
   change_drill((drill, rng) => drill.start_session(today, edit rng))
 }
 
-pub fn toggle(tap: Tap) { change_drill((drill, _) => drill.toggle(tap)) }
+// Starts today's session, unless it has begun.
+pub fn start_today() {
+  if has_begun_today() { return resume() }
+
+  start_session()
+  @history.clear()
+}
+
+// A page that has stayed in view overnight still shows the last session's card, and a press on that
+// only brings the screen up to date.
+fn has_begun_today() -> Bool { @session_day == local_day() }
+
+pub fn toggle(tap: Tap) {
+  if not has_begun_today() { return resume() }
+
+  change_drill((drill, _) => drill.toggle(tap))
+}
 
 pub fn advance() { move_on((drill, rng) => drill.advance(edit rng)) }
 
 pub fn skip() { move_on((drill, rng) => drill.skip(edit rng)) }
 
-// A page that has stayed in view overnight still shows the last session's card.
 fn move_on(change: pure fn(edit Drill, edit Rng)) {
-  if @reader.drill.session.day != local_day() { return resume() }
+  if not has_begun_today() { return resume() }
 
   @history.record(@reader.drill)
   change_drill(change)
 }
 
 pub fn go_back() {
+  if not has_begun_today() { return resume() }
+
   var earlier = copy @reader.drill
   if @history.undo(edit earlier) { change_drill((drill, _) => drill = copy earlier) }
 }

@@ -122,6 +122,7 @@ test "unticking a shape midway takes its words off the card, the warm-up and the
 
   wait(24h)
   tab.reload()
+  tab.click("Start today's session")
   expect words_in(tab, ".stage").has("spat") == not is_unticked
   open_step(tab, "Take home")
   expect tab.is_visible("Print") and words_in(tab, ".paper").has("spat") == not is_unticked

@@ -1,7 +1,9 @@
 import json
 import test_tabs { BrowserTab, css, open_tab, wait }
 import ./chain { Chain }
-import ./helpers { chain_of, figures, heading, next, open_shop_pip, open_step, open_with_every_shape }
+import ./helpers {
+  chain_of, figures, heading, next, open_shop_pip, open_step, open_with_every_shape,
+}
 import ./known { Known, common_sight_words }
 import ./progress { Progress }
 import ./sounds { Sound }

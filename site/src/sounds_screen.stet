@@ -103,7 +103,7 @@ view Preview() {
       <button class="ghost small another" on.click={@seed += 1}>
         <Icon name={icons.dices}/>"Show another"
       </button>
-      <button class="primary big" on.click={steps.go_to(:read)}>
+      <button class="primary big" on.click={start_reading()}>
         "Start reading"<Icon name={icons.arrow_right}/>
       </button>
     } else {
@@ -111,6 +111,11 @@ view Preview() {
       <p class="hint">"Ticking s, a, t and p is enough for a first sentence."</p>
     }
   </aside>
+}
+
+fn start_reading() {
+  saved.start_today()
+  steps.go_to(:read)
 }
 
 view HowItWorks() {
