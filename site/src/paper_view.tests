@@ -1,8 +1,8 @@
 // The chain on the take-home page.
 import test_tabs { BrowserTab, css, open_tab }
 import ./helpers {
-  enter_name, first_row, heading, joined, next, open_after_first_chain, open_step, parts, pick, row,
-  start_reading, stumble,
+  enter_name, figures, first_row, heading, joined, next, open_after_first_chain, open_step, parts,
+  pick, row, skip_to, start_reading, stumble,
 }
 
 with test_tabs
@@ -155,4 +155,37 @@ test "a chain that was begun on the earlier page goes home whole, and nothing is
   next(tab, times: 3)
   open_step(tab, "Take home")
   expect row(tab) == first_row and tab.texts(css(".figures dd")) == ["1", "7", "1"]
+}
+
+fn untick_m_after(sentence: Str, taps: [Str]) -> BrowserTab {
+  tab = open_tab("/")
+  tab.click("m as in map")
+  start_reading(tab)
+  skip_to(tab, sentence)
+  for part in taps { tab.click(part) }
+  open_step(tab, "Sounds")
+  tab.click("m as in map")
+  open_step(tab, "Read")
+  tab
+}
+
+test "a stumble gets its chain, though unticking takes its sentence away" {
+  tab = untick_m_after("Tap, Sam!", ["p in tap", "a in Sam"])
+  expect heading(tab) == "Word chain for p as in pig" and parts(tab) == ["t", "a", "p"]
+  next(tab, times: 5)
+  expect heading(tab) == "Sentence 1 of 8"
+  open_step(tab, "Take home")
+  expect row(tab) == first_row and figures(tab) == ["0", "7", "2"]
+  expect tab.texts(css(".earned")).join("") == ""
+}
+
+test "that chain begins with a tapped word that she can still sound out, if there is one" {
+  tab = untick_m_after("Sam sat.", ["a in Sam", "a in sat"])
+  expect heading(tab) == "Word chain for a as in apple" and parts(tab) == ["s", "a", "t"]
+  tab.click("Skip")
+  expect heading(tab) == "Sentence 1 of 8"
+}
+
+test "a stumble in only the word that's taken away has no chain" {
+  expect heading(untick_m_after("Sam sat.", ["a in Sam"])) == "Sentence 1 of 8"
 }
