@@ -441,3 +441,55 @@ test "over several sessions, the chain for home agrees with a plain log of the p
 
   expect changes >= 3
 }
+
+// One thing that the adult could untick or remove, of those that `word` needs.
+fn without_something_for(word: Word, known: Known, edit rng: Rng) -> Known {
+  var less = copy known
+  shape = WordShape.all.first_where(it => has_shape(word.sounds(), it))
+  if word is :sight(text) {
+    less.set_sight_word(text, false)
+    less.set_names(known.names.filter(name => name != text))
+  } else if shape is some(needed) and rng.below(2) == 0 {
+    less.set_shape(needed, false)
+  } else {
+    less.set_taught(rng.sample(word.sounds(), 1), false)
+  }
+
+  less
+}
+
+test "whatever takes a tapped card away, the first two stumbles that she can retry get chains" {
+  var rng = random.new(each(1..=60)), drill = Drill()
+  known = Known { sounds: Sound.all[..26].list(), sight_words: ["the", "my"], names: ["Maya"] }
+  drill.set_known(known, edit rng)
+  if each(false, true) {
+    for word in rng.sample(Vocabulary(known).words(), 5) { drill.progress.note_misread(word, []) }
+  }
+
+  drill.start_session(monday, edit rng)
+  words = drill.cards[0].tokens().map(token => token.word)
+  less = without_something_for(words[rng.below(words.size)], known, edit rng)
+  var expected = List<(Text, Sound)>(), tapped = Set<Int>()
+  for position, word in words {
+    for place in 0..max(1, word.sounds().size) {
+      if rng.below(4) != 0 { continue }
+      drill.toggle(Tap { position, place })
+      tapped.add(position)
+      sound = word.sounds().get(place) else continue
+      if less.can_read(word) and expected.all(earlier => earlier.1 != sound) {
+        expected.push((word.text(), sound))
+      }
+    }
+  }
+
+  drill.set_known(less, edit rng)
+  chains = drill.cards.filter_map(card => match card.exercise {
+    :chain(links) => some((links.words[0].text(), links.trouble))
+    else => none
+  })
+
+  expect chains == expected.first_items(2)
+  expect chains.is_empty() or chains.size == drill.cards.size
+  expect drill.session.stickers == [] and not words.any(word => drill.progress.is_secure(word))
+  expect drill.session.words_read == tapped.size and drill.session.words_misread == tapped.size
+}
