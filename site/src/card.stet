@@ -148,11 +148,13 @@ fn Card.reading_at(self, position: Int, word: Word) -> Reading {
   Reading { word, is_misread: @taps.any(tap => tap.position == position), missed }
 }
 
-// The sounds that get a chain after this card, each with the first word that it was missed in. A
-// stumble in a chain doesn't start another, or a hard day would never end.
-pub fn Card.troubles(self) -> List<Trouble> {
+// The sounds that get a chain after this card, each with the first word that it was missed in, of
+// those that she can still sound out. A stumble in a chain doesn't start another, or a hard day
+// would never end.
+pub fn Card.troubles(self, known: Known) -> List<Trouble> {
   claim every trouble in result {
-    any token in @tokens() { token.word == :sounded(trouble.word) }
+    known.can_read(:sounded(trouble.word))
+      and any token in @tokens() { token.word == :sounded(trouble.word) }
   }
 
   claim if @exercise is :chain(_) { result.is_empty() }
@@ -168,7 +170,7 @@ pub fn Card.troubles(self) -> List<Trouble> {
   claim if @exercise is not :chain(_) and result.size < 2 {
     every reading in @readings() {
       every sound in reading.missed {
-        any trouble in result { trouble.sound == sound }
+        not known.can_read(reading.word) or any trouble in result { trouble.sound == sound }
       }
     }
   }
@@ -178,6 +180,7 @@ pub fn Card.troubles(self) -> List<Trouble> {
   var troubles = List<Trouble>()
   for reading in @readings() {
     :sounded(word) = reading.word else continue
+    if not known.can_read(reading.word) { continue }
     for sound in reading.missed {
       is_new = troubles.all(trouble => trouble.sound != sound)
       if is_new and troubles.size < max_troubles { troubles.push(Trouble { word, sound }) }

@@ -11,7 +11,7 @@ fn card_with(taps: [(Int, Int)]) -> Card {
 }
 
 fn troubles(card: Card) -> List<(Text, Sound)> {
-  card.troubles().map(trouble => (trouble.word.text(), trouble.sound))
+  card.troubles(Known { sounds: Sound.all }).map(trouble => (trouble.word.text(), trouble.sound))
 }
 
 test "a tap marks one sound of one word, and a second tap takes it back" {

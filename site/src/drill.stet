@@ -153,14 +153,22 @@ pub fn Drill.set_known(edit self, known: Known, edit rng: Rng) {
     }
   }
 
+  // That's so even if its card is taken away before Next is pressed.
+  claim if (old @cards).first() is some(read) and not read.exercise.is_readable(known) {
+    every trouble in read.troubles(known) { has_chain_for(@cards, trouble) }
+  }
+
   kept = @cards.filter_map(card => worth_keeping(card, known))
+  var troubles = List<Trouble>()
   if @cards.first() is some(showing) and worth_keeping(showing, known)?.step != showing.step {
+    troubles = showing.troubles(known)
     @set_card_aside()
   }
 
   @cards = kept
   @known = known
   @continue_chains(edit rng)
+  @add_chains(troubles, edit rng)
   @deal(edit rng)
 }
 
@@ -220,7 +228,7 @@ pub fn Drill.advance(edit self, edit rng: Rng) {
 
   // Each of a card's troubles gets its chain.
   claim if (old @cards).first() is some(read) {
-    every trouble in read.troubles() { has_chain_for(@cards, trouble) }
+    every trouble in read.troubles(@known) { has_chain_for(@cards, trouble) }
   }
 
   // A chain goes home just if this was the last of its two or more words, and it has no tap.
@@ -238,7 +246,7 @@ pub fn Drill.advance(edit self, edit rng: Rng) {
   for done, reading in readings {
     // This keeps the proof quick.
     invariant has_noted_stumbles(@progress, readings[..done])
-    invariant keeps_this_session(old @progress, @progress)
+    invariant keeps_this_session(old @progress, @progress) and carries_on(old @session, @session)
     invariant every earlier in readings[..done] { @progress.is_from_this_session(earlier.word) }
     invariant every word: Word {
       if @progress.is_secure(word) and not (old @progress).is_secure(word) {
@@ -261,17 +269,7 @@ pub fn Drill.advance(edit self, edit rng: Rng) {
   @remove_card()
   if card.exercise is :sentence(read) { @session.stickers.push(read.sticker) }
   if card.finished_clean_chain() is some(links) { @session.clean_chain = links }
-  troubles = card.troubles()
-  for done, trouble in troubles {
-    invariant if chains_go_on(old @cards, old @known) { chains_go_on(@cards, @known) }
-    invariant every earlier in troubles[..done] { has_chain_for(@cards, earlier) }
-    invariant if has_read_her_chains(old @session, old @cards, old @progress) {
-      has_read_her_chains(@session, @cards, @progress)
-    }
-
-    @add_chain(trouble, edit rng)
-  }
-
+  @add_chains(card.troubles(@known), edit rng)
   @deal(edit rng)
 }
 
@@ -332,6 +330,7 @@ pub fn Drill.chain_for_home(self) -> List<Spelling> {
 fn Drill.set_card_aside(edit self) {
   claim @known == old @known and secures_nothing(old @progress, @progress)
   claim forgets_nothing(old @progress, @progress) and keeps_this_session(old @progress, @progress)
+  claim carries_on(old @session, @session)
   claim if (old @cards).first() is some(read) { has_noted_stumbles(@progress, read.readings()) }
 
   card = copy (@cards.first() else return)
@@ -380,6 +379,23 @@ fn Drill.note(edit self, reading: Reading) {
     @progress.note_misread(reading.word, reading.missed)
   } else {
     @progress.note_right(reading.word)
+  }
+}
+
+fn Drill.add_chains(edit self, troubles: [Trouble], edit rng: Rng) {
+  proved require every trouble in troubles { @known.can_read(:sounded(trouble.word)) }
+  claim @known == old @known and identical(@progress, old @progress) and @session == old @session
+  claim @cards.starts_with(old @cards)
+  claim every trouble in troubles { has_chain_for(@cards, trouble) }
+  claim if chains_go_on(old @cards, @known) { chains_go_on(@cards, @known) }
+  claim if has_read_her_chains(@session, old @cards, @progress) {
+    has_read_her_chains(@session, @cards, @progress)
+  }
+
+  for done, trouble in troubles {
+    invariant every earlier in troubles[..done] { has_chain_for(@cards, earlier) }
+
+    @add_chain(trouble, edit rng)
   }
 }
 

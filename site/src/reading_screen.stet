@@ -96,7 +96,7 @@ view BackButton() {
 }
 
 fn next_label(card: Card) -> Text {
-  troubles = card.troubles().map(trouble => trouble.sound.label())
+  troubles = card.troubles(saved.taught).map(trouble => trouble.sound.label())
   if not troubles.is_empty() { return "Practice {troubles.join(" and ")}" }
   if card.has_more_steps() { "Next word" } else { "Next" }
 }
