@@ -70,3 +70,11 @@ test "a child who is added while a dialog asks about a removed one is left alone
   tab.click(css("#readers"))
   expect tab.texts(role(:menuitemradio)) == ["Reader 1", "Ada"]
 }
+
+test "a pasted name has its letters apart on the take-home page" {
+  tab = open_shop_pip()
+  next(tab)
+  enter_name(tab, "Name this reader", "Soﬁa")
+  open_step(tab, "Take home")
+  expect tab.texts(css(".paper h2")) == ["Sofia’s reading page"]
+}

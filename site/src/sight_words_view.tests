@@ -155,3 +155,35 @@ test "a typed word keeps its capitals, unless the page has it in small letters" 
   open_step(tab, "Take home")
   expect tab.texts(css(".words li")).has("Monday")
 }
+
+test "pasted words that have joined letters are as if they had been typed" {
+  set_time_limit(120s)
+  tab = open_tab("/")
+  for box in ["Tick all up to here: First sounds", "f as in fox", "said"] { tab.click(box) }
+  for (field, pasted) in [("Other sight words", "ﬁrst ﬂy oﬀ ﬁn"), ("Names", "Soﬁa")] {
+    tab.paste(field, pasted)
+    tab.press("enter")
+  }
+
+  enter(tab, "Other sight words", "first")
+  expect other_words(tab) == ["first", "fly", "off", "fin"]
+  expect tab.texts(css(".word-list:first-child .chip")) == ["Sofia ×"]
+  for (word, drawn) in [("first", "First"), ("fly", "Fly"), ("off", "Off")] {
+    expect comes_to_quotation(tab, word)
+    expect tab.texts(css(".stage [aria-label={word}]")) == ["“ {drawn} !”"]
+  }
+
+  while tab.count(css(".stage [aria-label=fin]")) == 0 { tab.click("Skip") }
+  expect tab.texts(css(".stage [aria-label=fin] .part")).join(" ").lower_ascii() == "f i n"
+}
+
+test "a saved word that has joined letters is respelled when it's typed again" {
+  (word, name) = each(("first", "Sofia"), ("ﬁrst", "Soﬁa"))
+  tab = open_tab("/")
+  known = `{"sight_words": ["ﬁrst"], "names": ["Soﬁa"]}`
+  tab.store(:local, "readers", `{"current": {"id": 1, "drill": {"known": ` + known + "}}}")
+  expect tab.texts(css(".chip")) == ["Soﬁa ×", "ﬁrst ×"]
+  enter(tab, "Other sight words", word)
+  enter(tab, "Names", name)
+  expect tab.texts(css(".chip")) == ["Sofia ×", "first ×"]
+}
