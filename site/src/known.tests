@@ -90,3 +90,26 @@ test "a word that's on her list keeps its form when it's typed again in another"
   known.set_other_words(known.other_words() + ["Monday tv Mrs"])
   expect known.sight_words == ["monday", "TV", "Mrs"]
 }
+
+test "joined letters count as their plain ones, anywhere in any word or name" {
+  (joined, plain) = each(
+    ("\u{fb00}", "ff"),
+    ("\u{fb01}", "fi"),
+    ("\u{fb02}", "fl"),
+    ("\u{fb03}", "ffi"),
+    ("\u{fb04}", "ffl"),
+    ("\u{fb05}", "st"),
+    ("\u{fb06}", "st"),
+  )
+  others = ["monday", "TV", "iPad", "O'Keeffe", "Raffi", "waffle", "office", "Steffi-Ann", "FLuff"]
+  for text in Set.of(bank.entries.map(entry => entry.word.text())).keys()
+      + others.map(it => Text(it)) {
+    if not text.contains(plain) { continue }
+    var typed = Known {}, pasted = Known {}
+    typed.set_other_words([text])
+    typed.set_names([text])
+    pasted.set_other_words([text.replace(plain, joined)])
+    pasted.set_names([text.replace(plain, joined), text])
+    expect pasted == typed
+  }
+}
