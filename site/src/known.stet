@@ -123,7 +123,7 @@ const joiners = ascii_set("'-")
 // A word is a run of letters, which may have an apostrophe or a hyphen inside it.
 fn words_in(typed: Str) -> List<Text> {
   var spaced = "", is_letter = false
-  for character in typed.replace("’", "'").replace("‘", "'").chars {
+  for character in with_letters_apart(typed).replace("’", "'").replace("‘", "'").chars {
     if character is '\u{ad}' | '\u{2060}' { continue }  // These only say where a line may break.
     is_letter = unicode.is_letter(character) or (is_letter and adds_to_a_letter(character))
     spaced.push_char(if is_letter or character is '\'' | '-' { character } else { ' ' })
@@ -136,6 +136,16 @@ fn words_in(typed: Str) -> List<Text> {
   }
 
   words
+}
+
+// Text from a PDF may have ff, fi, fl, ffi, ffl or st as one character.
+pub fn with_letters_apart(text: Str) -> Text {
+  var apart = ""
+  for letter in text.chars {
+    apart += if letter is '\u{fb00}'..='\u{fb06}' { unicode.nfkc("{letter}") } else { "{letter}" }
+  }
+
+  apart
 }
 
 // An accent or a vowel sign may be a character of its own, and some scripts have invisible joiners.

@@ -3,6 +3,7 @@ import icons { Icon }
 import unicode
 import widgets/dialog
 import widgets/menus
+import ./known { with_letters_apart }
 import ./saved
 import ./steps
 
@@ -61,7 +62,7 @@ view NameDialog(purpose: Naming, on.close) {
   <dialog.Dialog aria-label={@title} on.close={on.close()}>
     <form
       on.submit={
-        save_name(purpose, unicode.trim(@typed))
+        save_name(purpose, with_letters_apart(unicode.trim(@typed)))
         on.close()
       }
     >

@@ -1,7 +1,7 @@
 // The child's list of sight words.
 import locale
 import widgets/combobox { MultiSelect, Option }
-import ./known { Known, common_sight_words }
+import ./known { Known, common_sight_words, with_letters_apart }
 import ./saved
 import ./vocabulary { Vocabulary }
 
@@ -76,11 +76,17 @@ view WordList(label: Str, hint: Str, words: [Text], on.change: List<Text>) {
     <MultiSelect
       aria-label={label}
       autocapitalize="off"
-      chosen={words.map(text => Option { value: text, label: text })}
+      chosen={words.map(text => chip_for(text))}
       options={[]}
       allows_custom={true}
       on.change={on.change(value.map(option => option.value))}
     />
     <small class="muted">{hint}</small>
   </div>
+}
+
+// The field ignores an entry that matches a chip's value. A word that was saved with joined letters
+// has to be respelled if it's pasted again, so its value matches none.
+fn chip_for(text: Str) -> Option {
+  Option { value: if text == with_letters_apart(text) { text } else { "{text} " }, label: text }
 }
