@@ -1,8 +1,10 @@
 import json
+import random
 import test_tabs { BrowserTab, css, open_tab, wait }
 import ./chain { Chain }
 import ./helpers {
-  chain_of, figures, heading, next, open_shop_pip, open_step, open_with_every_shape,
+  chain_of, expect_whole_page, figures, heading, next, open_shop_pip, open_step,
+  open_with_every_shape,
 }
 import ./known { Known, common_sight_words }
 import ./progress { Progress }
@@ -132,12 +134,12 @@ test "the page has the session's date, even when it's printed on a later day" {
 }
 
 // Her secure words are long, so that sentences wrap. She missed every sound of all the others.
-fn open_crowded_page(name: Str, clean_chain: Chain? = none) -> BrowserTab {
-  known = Known {
-    sounds: Sound.all,
-    sight_words: common_sight_words,
-    names: ["Alexandria-Josephine"],
-  }
+fn open_crowded_page(
+  name: Str,
+  clean_chain: Chain? = none,
+  names: List<Text> = ["Alexandria-Josephine"],
+) -> BrowserTab {
+  known = Known { sounds: Sound.all, sight_words: common_sight_words, names }
 
   var progress = Progress()
   for i, entry in Vocabulary(known).entries {
@@ -227,5 +229,31 @@ test "on a phone the chain wraps between its words, and none is cut off" {
     expect links.all(box => box.x >= row.x and box.x + box.width <= row.x + row.width)
     expect links.all(box => (box.height - links[0].height).abs() < 1.0)
     expect not tab.overflows_horizontally(css("html, .paper, .chain .link, .chain .word"))
+  }
+}
+
+test "however many long names she has, each is whole, and a crowded page fits one sheet" {
+  set_time_limit(240s)
+  (letters, child) = each(
+    ("abcdefghijklmnopqrstuvwxyz", "ALEXANDRIA WOLFESCHLEGEL"),
+    ("mw", "Mmmmmmmmmmmmmmm Wwwwwwww"),
+    ("WЩŒ", "WWWWWWWWWWWWWWW"),
+  )
+  var rng = random.new(1), names = List<Text>()
+  choices = letters.chars.list()
+  for _ in 0..400 {
+    var name = "W"
+    for _ in 0..14 - rng.below(2) * rng.below(9) {
+      name.push_char(choices[rng.below(choices.size)])
+    }
+
+    names.push_unique(name)
+  }
+
+  tab = open_crowded_page(child, clean_chain: widest_chain(), names: names)
+  for _ in 0..8 {
+    expect tab.count(css(".words li")) == 20 and tab.count(css(".sentences li")) == 4
+    expect_whole_page(tab)
+    tab.click("Shuffle the page")
   }
 }
