@@ -1,4 +1,5 @@
 .stage {
+  container-type: inline-size;
   display: flex;
   flex-direction: column;
   align-items: center;
@@ -24,7 +25,7 @@ h2 {
   place-content: center;
   gap: 0.15em 0.7em;
   --size: clamp(3rem, 7vw, 5.25rem);
-  font-size: min(var(--size), 115vw / var(--letters));
+  font-size: min(var(--size), 100cqw / var(--width));
   user-select: none;
 }
 

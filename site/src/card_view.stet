@@ -5,6 +5,7 @@ import ./change { change_between }
 import ./drill { sentences_in_a_session }
 import ./saved
 import ./sounds { Sound }
+import ./widths
 import ./word { Spelling }
 import ./word_view { TappableWord }
 
@@ -32,7 +33,7 @@ view Line(card: Card) {
   <div
     class="line"
     class.spaced={card.exercise is :warm_up(_)}
-    style.--letters={most_letters(card)}
+    style.--width={widths.widest(card.tokens())}
     key={card.tokens().map(token => token.text()).join(" ")}
   >
     for position, token in card.tokens() key position {
@@ -43,12 +44,6 @@ view Line(card: Card) {
       />
     }
   </div>
-}
-
-// A word that's sounded out can't wrap, so the longest one limits the size of the type.
-fn most_letters(card: Card) -> Int {
-  sounded = card.tokens().filter(token => token.word is :sounded(_))
-  sounded.map(token => token.text().char_count()).max() else 1
 }
 
 // The words that are still to come are left blank, so that she reads just one at a time.
@@ -66,7 +61,7 @@ view ChainStep(card: Card, links: Chain) {
 
   (changed, caption) = describe_step(links.words, card.step)
 
-  <div class="line single" style.--letters={most_letters(card)} key={card.step}>
+  <div class="line single" style.--width={widths.widest(card.tokens())} key={card.step}>
     <TappableWord
       token={card.tokens()[card.step]}
       tapped={card.tapped_places(card.step)}

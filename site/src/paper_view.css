@@ -1,4 +1,5 @@
-/* Sizes are in em, and the em follows the paper's width, so the page scales as a whole. */
+/* Sizes are in em, and the em follows the paper's width, so the page scales as a whole. Type
+   shrinks further if its words need more room, which --width gives in ems. */
 .paper {
   container-type: inline-size;
   display: flex;
@@ -26,8 +27,7 @@ header {
 }
 
 h2 {
-  font: 700 2em / 1.2 var(--font-reading);
-  overflow-wrap: anywhere;
+  font: 700 min(2em, 60cqw / var(--width)) / 1.2 var(--font-reading);
 }
 
 hgroup p {
@@ -54,7 +54,7 @@ li {
 
 .words {
   display: grid;
-  grid-template-columns: repeat(4, auto);
+  grid-template-columns: repeat(var(--columns), auto);
   gap: 0.3em 0.5em;
 }
 
@@ -68,7 +68,7 @@ li {
 }
 
 .words li {
-  font-size: 2em;
+  font-size: min(2em, 94cqw / var(--width));
 }
 
 .words .shaky,
@@ -104,7 +104,8 @@ li {
   justify-content: space-between;
   gap: 0.5em;
   padding-block: 0.14em;
-  font-size: 1.9em;
+  /* The stars and the gap before them take up the rest. */
+  font-size: min(1.9em, 100cqw / (var(--width) + 3.5));
 }
 
 .line {

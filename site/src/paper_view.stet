@@ -7,24 +7,27 @@ import ./sentence { Sentence, Token }
 import ./shapes { WordShape }
 import ./sheet { Sheet }
 import ./sounds { Sound }
+import ./widths
 import ./word { Spelling, Word }
 import ./word_view { MarkedWord }
 
+const list_columns = 4
+
 pub view Paper(name: Str, ended: Drill, chosen: Sheet) {
   links = ended.chain_for_home()
+  title = if name.is_empty() { "My reading page" } else { "{name}’s reading page" }
+  list_width = widths.in_columns(chosen.words.map(word => Token { word }), list_columns)
 
   <article class="paper light" aria-label="Take-home page">
     <header>
       <hgroup>
-        <h2>
-          if name.is_empty() { "My reading page" } else { "{name}’s reading page" }
-        </h2>
+        <h2 style.--width={widths.of_heading(title)}>{title}</h2>
         if ended.session.day is some(day) { <p>{locale.date(day)}</p> }
       </hgroup>
       <p class="earned" aria-label="Stickers">{ended.session.stickers.join("")}</p>
     </header>
     <h3>"Read the words"</h3>
-    <ul class="words">
+    <ul class="words" style.--columns={list_columns} style.--width={list_width}>
       for i, word in chosen.words key i {
         <li class.shaky={ended.progress.is_shaky(word)}>
           <MarkedWord token={Token { word }} missed={ended.progress.missed_in(word)}/>
@@ -64,7 +67,7 @@ view ChainRow(links: [Spelling], progress: Progress) {
 
 view Sentences(lines: [Sentence]) {
   <h3>"Read the sentences, and color a star each time"</h3>
-  <ul class="sentences">
+  <ul class="sentences" style.--width={widths.with_two_wrapped(lines.map(line => line.tokens))}>
     for i, line in lines key i {
       <li>
         <span class="line">

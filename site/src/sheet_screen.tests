@@ -250,7 +250,7 @@ test "however many long names she has, each is whole, and a crowded page fits on
     names.push_unique(name)
   }
 
-  tab = open_crowded_page(child, clean_chain: widest_chain(), names: names)
+  tab = open_crowded_page(child, clean_chain: each(none, some(widest_chain())), names: names)
   for _ in 0..8 {
     expect tab.count(css(".words li")) == 20 and tab.count(css(".sentences li")) == 4
     expect_whole_page(tab)

@@ -93,6 +93,7 @@
 }
 
 .preview {
+  container-type: inline-size;
   position: sticky;
   top: 1.5rem;
   display: grid;
@@ -116,7 +117,8 @@
   place-content: center;
   gap: 0.15em 0.4em;
   min-height: 8.5rem;
-  font-size: 2rem;
+  --size: 2rem;
+  font-size: min(var(--size), 100cqw / var(--width));
 }
 
 .sight-count,
@@ -182,7 +184,7 @@
 
   .sample {
     min-height: 0;
-    font-size: 1.25rem;
+    --size: 1.25rem;
   }
 
   .sight-count,

@@ -9,6 +9,7 @@ import ./sight_words_view { SightWords }
 import ./sounds { Group, Sound }
 import ./steps
 import ./vocabulary { Vocabulary }
+import ./widths
 import ./word { Spelling }
 import ./word_view { MarkedWord }
 
@@ -97,7 +98,7 @@ view Preview() {
       "{saved.taught.shapes.size} of {WordShape.all.size} word shapes"
     </button>
     if @sample is some(line) {
-      <p class="sample">
+      <p class="sample" style.--width={widths.widest(line.tokens)}>
         for i, token in line.tokens key i { <MarkedWord token={token}/> }
       </p>
       <button class="ghost small another" on.click={@seed += 1}>

@@ -61,7 +61,7 @@ button.changed {
   background: var(--sound-mark);
 }
 
-/* An adult may type a sight word of any length. */
+/* An adult may type a sight word of any length, and the type only shrinks so far. */
 .part[data-shape="whole_word"] {
   flex-shrink: 1;
   white-space: normal;
