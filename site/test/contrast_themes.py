@@ -105,7 +105,7 @@ MEASURE = """async (selector, png, scale) => {
             text: element.textContent,
             ground: contrast(ground, page),
             letters: ink(x + width * 0.2, y + em * 0.4, width * 0.6, em * 0.6),
-            mark: ink(x + width * 0.3, y + height - em * 0.3, width * 0.4, em * 0.3 - 0.5),
+            mark: ink(x + width * 0.3, y + height - em * 0.27, width * 0.4, em * 0.13),
             edge: ink(x + width * 0.25, y - 1, width * 0.5, 2.5),
         };
     });
@@ -157,6 +157,50 @@ def check_first_chain(tab):
     expect_clear_parts(tab, ".sentences", [])
 
 
+def check_every_mark(tab):
+    """Dots, bars, loops and hearts, tapped and not, on each screen that draws them."""
+    def spelling(divided):
+        return {"sounds": divided.split("."), "is_name": False}
+
+    def show(step, drill):
+        known = {"sounds": "s a t p i n c k o sh a_e".split(), "sight_words": ["the", "said"]}
+        today = tab.run("() => new Date().toLocaleDateString('sv')")
+        drill = {"known": known, "session": {"day": today}, **drill}
+        tab.run("""text => {
+            localStorage.readers = text;
+            dispatchEvent(new StorageEvent("storage", {key: "readers", storageArea: localStorage}));
+        }""", json.dumps({"current": {"id": 1, "drill": drill}}))
+        tab.click(step)
+
+    words = [{"sounded": spelling("sh.i.p")}, {"sounded": spelling("c.a_e.k")}, {"sight": "the"}]
+    show("Read", {"cards": [{"exercise": {"warm_up": words}}]})
+    expect_clear_parts(tab, ".stage", [])
+    for label, picked in [("sh in ship", ["sh"]), ("i in ship", ["i"]), ("k in cake", ["k"]),
+                          ("a in cake", ["a", "e"]), ("sight word the", ["the"])]:
+        tab.click(label)
+        expect_clear_parts(tab, ".stage", picked)
+        tab.click(label)
+
+    links = {"trouble": "sh", "words": [spelling("sh.i.p"), spelling("sh.o.p")]}
+    taps = [{"position": 0, "place": 0}]
+    show("Read", {"cards": [{"exercise": {"chain": links}, "taps": taps, "step": 1}]})
+    expect_clear_parts(tab, ".stage", [])
+    missed, showing = measure(tab, ".links li")
+    assert missed["ground"] >= 3 > showing["ground"] and missed["letters"] >= 4.5, (missed, showing)
+
+    for shaky, sound, picked in [("ship", "sh", ["sh"]), ("cake", "a_e", ["a", "e"]), ("the", "", [])]:
+        record = {text: {"is_shaky": False, "session": 0}
+                  for text in "ship cake the said Pat sat shop tape".split()}
+        record[shaky] = {"is_shaky": True, "session": 0, "missed": sound.split()}
+        show("Take home", {"progress": {"words": record}})
+        expect_boxed(tab, ".words li", [shaky])
+        expect_clear_parts(tab, ".words", picked)
+        expect_clear_parts(tab, ".sentences", [])
+
+    tab.click("Sounds")
+    expect_clear_parts(tab, ".sample", [])
+
+
 def main():
     if not CHROMIUM:
         with open(os.environ["SKIP_FILE"], "w") as reason:
@@ -175,7 +219,7 @@ def main():
                     {"name": "forced-colors", "value": "active"},
                     {"name": "prefers-color-scheme", "value": scheme},
                 ])
-                for check in [check_first_chain]:
+                for check in [check_first_chain, check_every_mark]:
                     print(scheme, check.__name__, flush=True)
                     tab.open_afresh(f"http://127.0.0.1:{server.server_port}")
                     check(tab)
