@@ -90,3 +90,12 @@ h2 {
   border-radius: 2rem;
   background: color-mix(in srgb, var(--stumble) 45%, transparent);
 }
+
+@media screen and (forced-colors: active) {
+  .links li.missed {
+    forced-color-adjust: none;
+    border-color: CanvasText;
+    background: Highlight;
+    color: HighlightText;
+  }
+}

@@ -63,7 +63,7 @@ li {
   display: flex;
   justify-content: center;
   padding-block: 0.08em;
-  border: 0.06em dashed transparent;
+  border: 0.06em solid transparent;
   border-radius: 0.35em;
 }
 
@@ -74,6 +74,15 @@ li {
 .words .shaky,
 .chain .shaky {
   border-color: #78716c;
+  border-style: dashed;
+}
+
+/* A contrast theme would color a transparent border. */
+@media screen and (forced-colors: active) {
+  .words li:not(.shaky),
+  .link:not(.shaky) {
+    border-color: Canvas;
+  }
 }
 
 .chain {

@@ -112,3 +112,27 @@ button.changed {
   inset: auto 0 0;
   border-bottom: var(--stroke) solid var(--sound-mark);
 }
+
+/* A contrast theme would paint out the marks and the highlight, which are backgrounds. So a part
+   sets its own colors, from the theme's. A printout has no theme. */
+@media screen and (forced-colors: active) {
+  .part,
+  button.part {
+    --sound-mark: currentColor;
+    --heart: currentColor;
+    --stumble: Highlight;
+    forced-color-adjust: none;
+    border: none;
+    outline-color: CanvasText;
+    color: CanvasText;
+  }
+
+  button.part.changed {
+    color: LinkText;
+  }
+
+  button.part[aria-pressed="true"],
+  .part.missed {
+    color: HighlightText;
+  }
+}

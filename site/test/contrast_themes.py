@@ -1,6 +1,6 @@
 #!/usr/bin/env python3
 """Looks at the built page's pixels with forced colors, which a page test can't turn on."""
-import functools, http.server, json, os, shutil, subprocess, sys
+import base64, functools, http.server, json, os, re, shutil, subprocess, sys
 import tempfile, threading, time
 
 SITE = os.environ["SITE"]
@@ -138,6 +138,11 @@ def press_next(tab):
     time.sleep(0.6)  # A quicker press would be taken for a slip.
 
 
+def printout(tab):
+    pdf = base64.b64decode(tab.call("Page.printToPDF")["data"])
+    return re.findall(rb"stream\n(.*?)endstream", pdf, re.DOTALL)
+
+
 def check_first_chain(tab):
     for label in ["s as in sun", "a as in apple", "t as in tent", "p as in pig", "Start reading"]:
         tab.click(label)
@@ -155,6 +160,10 @@ def check_first_chain(tab):
         expect_boxed(tab, f"{area} {word}", ["tap"])
         expect_clear_parts(tab, area, ["p"])
     expect_clear_parts(tab, ".sentences", [])
+
+    with_theme = printout(tab)
+    tab.call("Emulation.setEmulatedMedia", features=[])
+    assert with_theme and with_theme == printout(tab), "the theme changes the printout"
 
 
 def check_every_mark(tab):
@@ -185,6 +194,9 @@ def check_every_mark(tab):
     taps = [{"position": 0, "place": 0}]
     show("Read", {"cards": [{"exercise": {"chain": links}, "taps": taps, "step": 1}]})
     expect_clear_parts(tab, ".stage", [])
+    tab.click("o in shop")
+    expect_clear_parts(tab, ".stage", ["o"])
+    tab.click("o in shop")
     missed, showing = measure(tab, ".links li")
     assert missed["ground"] >= 3 > showing["ground"] and missed["letters"] >= 4.5, (missed, showing)
 
@@ -214,13 +226,16 @@ def main():
         try:
             tab.call("Emulation.setDeviceMetricsOverride",
                      width=1280, height=1200, deviceScaleFactor=SCALE, mobile=False)
+            # It's about noon there, so no session runs into the next day.
+            tab.call("Emulation.setTimezoneOverride",
+                     timezoneId=f"Etc/GMT{time.gmtime().tm_hour - 12:+d}")
             for scheme in ["light", "dark"]:
-                tab.call("Emulation.setEmulatedMedia", features=[
-                    {"name": "forced-colors", "value": "active"},
-                    {"name": "prefers-color-scheme", "value": scheme},
-                ])
                 for check in [check_first_chain, check_every_mark]:
                     print(scheme, check.__name__, flush=True)
+                    tab.call("Emulation.setEmulatedMedia", features=[
+                        {"name": "forced-colors", "value": "active"},
+                        {"name": "prefers-color-scheme", "value": scheme},
+                    ])
                     tab.open_afresh(f"http://127.0.0.1:{server.server_port}")
                     check(tab)
         finally:
