@@ -1,5 +1,7 @@
 # Reviews
 
+The five bugs below have been fixed. The first review's questions 1 and 2 are settled by "Coming back on another day" in README.md. The owner has left the other seven as the page has them, and README.md gives each.
+
 ## 2027-01-09, at 81be665
 
 Two bugs, neither of which loses a record, and five questions for the owner.
