@@ -1,10 +1,9 @@
 import random
 import ./chain
-
-fn spelling(divided: Str) -> Spelling { Spelling.parse(divided) else panic("not a word") }
+import ./helpers { sounded, spelling }
 
 fn card_with(taps: [(Int, Int)]) -> Card {
-  words: List<Word> = [:sight("the"), :sounded(spelling("f.i.sh")), :sounded(spelling("sh.o.p.s"))]
+  words: List<Word> = [:sight("the"), sounded("f.i.sh"), sounded("sh.o.p.s")]
   var card = Card { exercise: :warm_up(words) }
   for (position, place) in taps { card.toggle(Tap { position, place }) }
   card

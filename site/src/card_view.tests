@@ -1,5 +1,7 @@
+import ./helpers { spelling }
+
 fn step_between(from: Str, to: Str) -> (Int?, Text) {
-  describe_step([from, to].map(divided => Spelling.parse(divided) else panic("not a word")), 1)
+  describe_step([from, to].map(divided => spelling(divided)), 1)
 }
 
 test "each step of a chain is described, and its new sound pointed out" {

@@ -1,33 +1,33 @@
+import ./helpers { spelling }
 import ./known { Known }
 import ./vocabulary { Vocabulary }
 
-fn spelling(divided: Str) -> Spelling { Spelling.parse(divided) else panic("not a word") }
-
-fn chain_of(start: Str, trouble: Sound, pool: [Str], seed: Int = 1) -> List<Text> {
+fn built_from(start: Str, trouble: Sound, pool: [Str], seed: Int = 1) -> List<Text> {
   var rng = random.new(seed)
   chain = build(spelling(start), trouble, pool.map(divided => spelling(divided)), edit rng)
   chain.words.map(word => word.text())
 }
 
 test "a chain is just the misread word if nothing is one sound away" {
-  expect chain_of("sh.i.p", :sh, ["sh.i.p", "d.i.sh", "s.l.i.p"]) == ["ship"]
+  expect built_from("sh.i.p", :sh, ["sh.i.p", "d.i.sh", "s.l.i.p"]) == ["ship"]
 }
 
 test "a chain stops when no word fits" {
-  expect chain_of("sh.i.p", :sh, ["sh.o.t", "sh.o.p", "c.a.t"]) == ["ship", "shop", "shot"]
+  expect built_from("sh.i.p", :sh, ["sh.o.t", "sh.o.p", "c.a.t"]) == ["ship", "shop", "shot"]
 }
 
 test "a chain doesn't wander off from the trouble" {
-  expect chain_of("sh.i.p", :sh, ["l.i.p", "l.i.d", "l.a.p"]) == ["ship", "lip"]
+  expect built_from("sh.i.p", :sh, ["l.i.p", "l.i.d", "l.a.p"]) == ["ship", "lip"]
 }
 
 test "a name is not followed later by the same word in small letters" {
-  expect chain_of("P.a.t", :a, ["p.a.t", "s.a.t"]) == ["Pat", "sat"]
+  expect built_from("P.a.t", :a, ["p.a.t", "s.a.t"]) == ["Pat", "sat"]
 }
 
 test "a chain gets past a dead end" {
   pool = ["l.i.p", "sh.i.n", "sh.o.p", "sh.o.t", "sh.u.t", "n.u.t"]
-  expect chain_of("sh.i.p", :sh, pool, seed: each(1..=5)) == ["ship", "shop", "shot", "shut", "nut"]
+  expect built_from("sh.i.p", :sh, pool, seed: each(1..=5))
+    == ["ship", "shop", "shot", "shut", "nut"]
 }
 
 test "with the whole bank, a common word gets a full chain that ends on its trouble" {

@@ -1,8 +1,7 @@
-import ./word { Spelling }
+import ./helpers { spelling }
 
 fn change(from: Str, to: Str) -> Change? {
-  sounds = [from, to].map(divided => Spelling.parse(divided)?.sounds else panic("not a word"))
-  change_between(sounds[0], sounds[1])
+  change_between(spelling(from).sounds, spelling(to).sounds)
 }
 
 test "a whole team is swapped, added or dropped as one sound" {

@@ -1,7 +1,6 @@
-import ./helpers { chain_of, with_every_shape }
+import ./helpers { chain_of, sounded, spelling, with_every_shape }
 import ./shapes { WordShape, has_shape }
 import ./sounds { Group }
-import ./word { Spelling }
 
 const monday = time.Date.parse("2027-01-04") else panic("not a date")
 const tuesday = time.Date.parse("2027-01-05") else panic("not a date")
@@ -19,8 +18,6 @@ fn showing(drill: Drill) -> List<Text> { drill.cards[0].tokens().map(token => to
 fn tap_the_a_of_pat(edit drill: Drill) {
   drill.toggle(Tap { position: showing(drill).find("Pat") else panic("no Pat"), place: 1 })
 }
-
-fn pat() -> Word { :sounded(Spelling.parse("P.a.t") else panic("not a word")) }
 
 test "a session with no stumbles is eight sentences" {
   var rng = random.new(1), drill = drill_knowing([:s, :a, :t, :p], edit rng)
@@ -70,17 +67,17 @@ test "skipping keeps a stumble, and gives no credit for the other words" {
   var rng = random.new(1), drill = drill_knowing([:s, :a, :t, :p], edit rng)
   skipped = showing(drill)
   tap_the_a_of_pat(edit drill)
-  expect drill.so_far().progress.is_shaky(pat())
+  expect drill.so_far().progress.is_shaky(sounded("P.a.t"))
   drill.skip(edit rng)
   expect showing(drill) != skipped and drill.session.stickers == []
-  expect drill.progress.is_shaky(pat()) and drill.session.words_read == 1
+  expect drill.progress.is_shaky(sounded("P.a.t")) and drill.session.words_read == 1
 }
 
 test "unticking a sound takes away the card that needs it, and keeps its stumble" {
   var rng = random.new(1), drill = drill_knowing([:s, :a, :t, :p], edit rng)
   tap_the_a_of_pat(edit drill)
   drill.set_known(Known { sounds: [:s, :a, :t] }, edit rng)
-  expect drill.cards == [] and drill.progress.is_shaky(pat())
+  expect drill.cards == [] and drill.progress.is_shaky(sounded("P.a.t"))
 }
 
 test "ticking another sound leaves a tapped sentence where it is" {
@@ -98,9 +95,9 @@ test "another day's session warms up with the words that were shaky" {
   for day in [monday, tuesday] { drill.resume(day, edit rng) }
   expect drill.session.stickers.size == 1
   drill.start_session(tuesday, edit rng)
-  expect drill.session.stickers == [] and drill.cards[0].exercise == :warm_up([pat()])
+  expect drill.session.stickers == [] and drill.cards[0].exercise == :warm_up([sounded("P.a.t")])
   drill.advance(edit rng)
-  expect drill.progress.is_secure(pat()) and drill.session.stickers == []
+  expect drill.progress.is_secure(sounded("P.a.t")) and drill.session.stickers == []
 }
 
 test "sentences lean toward a sound that was missed" {
@@ -218,7 +215,7 @@ test "a saved chain whose place is past its end is refused" {
 
 test "a saved card of any kind is read back only if its words are well divided" {
   var rng = random.new(1)
-  ship = Spelling.parse("sh.i.p") else panic("not a word")
+  ship = spelling("sh.i.p")
   tokens: List<sentence.Token> = [sentence.Token { word: :sounded(ship) }]
   exercise = each(
     Exercise.warm_up([:sight("the"), :sounded(ship)]),
@@ -302,9 +299,8 @@ test "over several sessions, her record agrees with a plain log of what was read
 
 // The word at `step` of "pat, sat, spat" has a tap, and a chain from "spat" waits its turn.
 fn drill_in_a_chain(step: Size) -> Drill {
-  words = ["p.a.t", "s.a.t", "s.p.a.t"].filter_map(divided => Spelling.parse(divided))
-  first = json.decode<Chain>(json.fill(`{"trouble": "t", "words": ?}`, words))
-  waiting = json.decode<Chain>(json.fill(`{"trouble": "p", "words": [?]}`, words[2]))
+  first = chain_of(:t, ["p.a.t", "s.a.t", "s.p.a.t"])
+  waiting = chain_of(:p, ["s.p.a.t"])
   Drill {
     known: Known { sounds: [:s, :a, :t, :p], shapes: [:start_blend] },
     cards: [
@@ -328,10 +324,7 @@ test "unticking a shape cuts the showing chain before its word, and drops one th
 
 test "a chain that had stopped goes on, once a newly ticked shape makes a word fit" {
   var rng = random.new(1), drill = Drill { known: Known { sounds: [:s, :p, :a, :n], shapes: [] } }
-  drill.add_chain(
-    Trouble { word: Spelling.parse("s.a.p") else panic("not a word"), sound: :s },
-    edit rng,
-  )
+  drill.add_chain(Trouble { word: spelling("s.a.p"), sound: :s }, edit rng)
   expect showing(drill) == ["sap", "nap"]
   drill.set_known(Known { ..drill.known, shapes: [:start_blend] }, edit rng)
   expect showing(drill) == ["sap", "nap", "snap"]

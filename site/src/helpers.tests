@@ -1,9 +1,19 @@
-// Steps and questions that the page tests share.
+// The words, steps and questions that the tests share.
 import json
 import test_tabs { BrowserTab, css, open_tab, role, wait }
 import ./chain { Chain }
 import ./sounds { Sound }
-import ./word { Spelling }
+import ./word { Spelling, Word }
+
+// `divided` is written as in words.txt, such as "sh.i.p".
+pub fn spelling(divided: Str) -> Spelling { Spelling.parse(divided) else panic("not a word") }
+
+pub fn sounded(divided: Str) -> Word { :sounded(spelling(divided)) }
+
+pub fn chain_of(trouble: Sound, divided: [Str]) -> Chain {
+  words = divided.map(word => spelling(word))
+  json.decode<Chain>(json.fill(`{"trouble": ?, "words": ?}`, trouble, words))
+}
 
 // With sh, o, p and i, the only sentence is "Shop, Pip!", and the only other words are "ship",
 // "pip" and "pop". So a test can know what every card will be.
@@ -61,11 +71,6 @@ pub fn open_step(tab: BrowserTab, title: Str) { tab.click(role(:tab, title)) }
 pub fn with_every_shape(saved: Str) -> Text {
   shapes = `"shapes":["added_s","end_blend","start_blend","two_syllables"]`
   saved.replace(`},"progress"`, "," + shapes + `},"progress"`)
-}
-
-pub fn chain_of(trouble: Sound, divided: [Str]) -> Chain {
-  words = divided.map(word => Spelling.parse(word) else panic("not a word"))
-  json.decode<Chain>(json.fill(`{"trouble": ?, "words": ?}`, trouble, words))
 }
 
 pub const first_row = "tap → sap → sat → pat → at"

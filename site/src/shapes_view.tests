@@ -1,9 +1,9 @@
 import json
 import test_tabs { BrowserTab, css, open_tab, wait }
 import ./helpers {
-  enter, enter_name, heading, next, open_step, parts, pick, shape_boxes, tapped, with_every_shape,
+  enter, enter_name, heading, next, open_step, parts, pick, shape_boxes, sounded, tapped,
+  with_every_shape,
 }
-import ./word { Spelling, Word }
 
 with test_tabs
 
@@ -223,7 +223,7 @@ test "an unticked box says how many more words it would give her" {
 // Puts a card of these words ahead of her, and leaves the rest of her drill as it is.
 fn show_words(tab: BrowserTab, divided: [Str]) {
   open_step(tab, "Read")
-  words = divided.map(word => Word.sounded(Spelling.parse(word) else panic("not a word")))
+  words = divided.map(word => sounded(word))
   cards = json.parse(json.fill(`[{"exercise": {"warm_up": ?}}]`, words)).tree()
   var roster = json.parse(tab.stored(:local, "readers") else panic("nothing was saved")).tree()
   expect roster.put_at(["current", "drill", "cards"], cards)

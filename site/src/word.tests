@@ -1,14 +1,14 @@
-fn word(divided: Str) -> Word { :sounded(Spelling.parse(divided) else panic("not a word")) }
+import ./helpers { sounded }
 
 fn letters(word: Word, is_capital: Bool = false) -> List<Text> {
   word.parts(is_capital: is_capital).map(part => part.letters)
 }
 
 test "a team is one part, even at the start of a sentence" {
-  expect letters(word("sh.i.p")) == ["sh", "i", "p"]
-  expect letters(word("sh.i.p"), is_capital: true) == ["Sh", "i", "p"]
-  expect letters(word("Ch.a.d")) == ["Ch", "a", "d"]
-  expect word("n.igh.t").parts().map(part => part.shape) == [:letter, :team, :letter]
+  expect letters(sounded("sh.i.p")) == ["sh", "i", "p"]
+  expect letters(sounded("sh.i.p"), is_capital: true) == ["Sh", "i", "p"]
+  expect letters(sounded("Ch.a.d")) == ["Ch", "a", "d"]
+  expect sounded("n.igh.t").parts().map(part => part.shape) == [:letter, :team, :letter]
 }
 
 test "a division that cuts through a team is refused" {
@@ -67,17 +67,17 @@ test "a silent e can't begin a team with what follows it" {
 
 test "an e that's sounded, and a vowel after qu, are accepted" {
   divided = each("y.e.s", "s.l.e.d", "i.n.s.e.c.t", "r.o.ck.e.t", "p.ow.er", "qu.i.t", "qu.ee.n")
-  expect word(divided).text() == divided.replace(".", "")
+  expect sounded(divided).text() == divided.replace(".", "")
 }
 
-test "letters that only begin a team may stand apart" { expect word("p.i.g").text() == "pig" }
+test "letters that only begin a team may stand apart" { expect sounded("p.i.g").text() == "pig" }
 
 test "a piece that is no sound is refused" {
   expect Spelling.parse(each("", "c..t", "ca.t", "q.i.t")) is none
 }
 
 test "a silent e follows the next sound, and belongs to its vowel" {
-  bakes = word("b.a_e.k.s")
+  bakes = sounded("b.a_e.k.s")
   expect bakes.text() == "bakes"
   expect bakes.parts().map(part => part.place) == [0, 1, 2, 1, 3]
 }
