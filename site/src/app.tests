@@ -2,8 +2,16 @@
 import json
 import test_tabs { BrowserTab, css, open_tab }
 import ./bank
-import ./helpers { chain_of, heading, next, open_shop_pip, open_step, open_with_every_shape, parts }
-import ./sounds
+import ./card { Exercise }
+import ./chain { Chain }
+import ./helpers {
+  chain_of, enter, heading, next, open_shop_pip, open_step, open_with_every_shape, parts, plant,
+  reload_with, stored_text,
+}
+import ./known { Known }
+import ./sentence { Sentence, Token }
+import ./sounds { Sound }
+import ./word { Word }
 
 with test_tabs
 
@@ -60,8 +68,7 @@ test "every screen fits a phone, even with a very long name" {
   tab = open_tab("/")
   tab.resize(360, 740)
   for label in ["sh as in ship", "o as in octopus", "p as in pig"] { tab.click(label) }
-  tab.type("Names", "Wolfeschlegelsteinhausenbergerdorff")
-  tab.press("enter")
+  enter(tab, "Names", "Wolfeschlegelsteinhausenbergerdorff")
   expect not tab.overflows_horizontally(css("html"))
   tab.click("Start reading")
   expect not tab.overflows_horizontally(css("html"))
@@ -73,9 +80,7 @@ test "every screen fits a phone, even with a very long name" {
 test "a saved sentence that needs an untaught sound is never shown" {
   tab = open_shop_pip()
   expect tab.count(css(".stage")) == 1
-  saved_text = tab.stored(:local, "readers") else panic("nothing was saved")
-  tab.store(:local, "readers", saved_text.replace(`"o","sh"]`, `"o"]`))
-  tab.reload()
+  reload_with(tab, stored_text(tab).replace(`"o","sh"]`, `"o"]`))
   expect tab.count(css(".stage")) == 0 and tab.is_visible("Choose sounds")
 }
 
@@ -84,12 +89,11 @@ test "a saved word that splits a team is never shown, though its letters are all
   open_step(tab, "Sounds")
   for sound in ["s as in sun", "h as in hat"] { tab.click(sound) }
   open_step(tab, "Read")
-  saved_text = tab.stored(:local, "readers") else panic("nothing was saved")
+  saved_text = stored_text(tab)
   (before, some(after)) = saved_text.cut_text(`{"sounded":{"sounds":[`) else panic("no word")
   first_word = tab.name_of(css(".stage .word:first-child")).lower_ascii()
   for (put_in, is_kept) in [(`"sh","o",`, true), (`"s","h","o",`, false)] {
-    tab.store(:local, "readers", before + `{"sounded":{"sounds":[` + put_in + after)
-    tab.reload()
+    reload_with(tab, before + `{"sounded":{"sounds":[` + put_in + after)
     expect heading(tab) == "Sentence 1 of 8" and tab.count(css(".alert")) == 0
     expect parts(tab).join("").lower_ascii().starts_with("sho{first_word}") == is_kept
   }
@@ -98,8 +102,7 @@ test "a saved word that splits a team is never shown, though its letters are all
 test "the page says so if what was saved can't be read" {
   tab = open_tab("/")
   expect tab.count(css(".alert")) == 0
-  tab.store(:local, "readers", "\{oops")
-  tab.reload()
+  reload_with(tab, "\{oops")
   expect tab.has_text(css(".alert"), "couldn't be read")
   tab.click("s as in sun")
   expect tab.is_checked("s as in sun") and tab.count(css(".alert")) == 0
@@ -117,25 +120,11 @@ test "clicking at random breaks nothing" {
   open_shop_pip().run_random_steps(150)
 }
 
-// Shows `exercise`, which is in JSON, to a child who knows every sound.
-fn show_exercise(tab: BrowserTab, exercise: Str) {
-  tab.store(
-    :local,
-    "readers",
-    json.fill(
-      `{"current": {"id": 1, "drill": {"known": {"sounds": ?}, "session": {"day": "2027-03-01"}, "cards": [{"exercise": ?}]}}}`,
-      sounds.Sound.all.list(),
-      json.parse(exercise).tree(),
-    ),
-  )
-  open_step(tab, "Read")
-}
-
 test "a chain from chipmunks fits a phone" {
-  chipmunks = `{"sounds": ["ch", "i", "p", "m", "u", "nk", "s"], "is_name": false}`
   tab = open_tab("/")
   tab.resize(390, 740)
-  show_exercise(tab, `{"chain": {"trouble": "u", "words": [` + chipmunks + "]}}")
+  plant(tab, Known { sounds: Sound.all }, showing: :chain(chain_of(:u, ["ch.i.p.m.u.nk.s"])))
+  open_step(tab, "Read")
   expect parts(tab).size == 7 and not tab.overflows_horizontally(css("html"))
 }
 
@@ -143,17 +132,18 @@ test "the bank's longest words fit the card on any screen, in a chain or in a li
   set_time_limit(120s)
   tab = open_tab("/")
   for word in Set.of(bank.entries.map(entry => entry.word).filter(word => word.text().size >= 8)) {
-    :sounded(spelling) = word else continue
+    :sounded(long) = word else continue
     for exercise in [
-      json.fill(`{"chain": {"trouble": "u", "words": [?]}}`, spelling),
-      json.fill(`{"sentence": {"tokens": [{"word": ?, "after": "?"}], "sticker": ""}}`, word),
+      Exercise.chain(json.decode<Chain>(json.fill(`{"trouble": "u", "words": [?]}`, long))),
+      Exercise.sentence(Sentence { tokens: [Token { word, after: "?" }], sticker: "" }),
     ] {
-      show_exercise(tab, exercise)
+      plant(tab, Known { sounds: Sound.all }, showing: exercise)
+      open_step(tab, "Read")
       for width in [320, 390, 768] {
         tab.resize(width, 740)
         card = tab.bounding_box(css(".stage"))
         pieces = tab.bounding_boxes(css(".stage .word > *"))
-        expect pieces.size >= spelling.sounds.size and card.x + card.width <= F64(width)
+        expect pieces.size >= long.sounds.size and card.x + card.width <= F64(width)
         expect pieces.all(box => box.x >= card.x and box.x + box.width <= card.x + card.width)
       }
     }
@@ -169,7 +159,8 @@ test "f isn't run together with i or with f in a chain's links" {
   for words in [["f.i.n.f.i.n", "n.i.f.n.i.f"], ["u.ff.u.ff.u", "f.u.f.u.f.u.f"]] {
     var widths = List<F64>()
     for word in words {
-      show_exercise(tab, json.fill(`{"chain": ?}`, chain_of(:f, [word])))
+      plant(tab, Known { sounds: Sound.all }, showing: :chain(chain_of(:f, [word])))
+      open_step(tab, "Read")
       expect tab.texts(css(".links li")) == [word.replace(".", "")]
       widths.push(tab.bounding_box(css(".links li")).width)
     }
@@ -181,13 +172,8 @@ test "f isn't run together with i or with f in a chain's links" {
 test "nor are two f's run together in a word on a card, or on the take-home page" {
   set_time_limit(120s)
   tab = open_tab("/")
-  tab.store(
-    :local,
-    "readers",
-    `{"current": {"id": 1, "drill": {"known": {"sight_words": ["uffuffu", "fufufuf"]},`
-      + `"session": {"day": "2027-03-01"},`
-      + `"cards": [{"exercise": {"warm_up": [{"sight": "uffuffu"}, {"sight": "fufufuf"}]}}]}}}`,
-  )
+  words: List<Text> = ["uffuffu", "fufufuf"]
+  plant(tab, Known { sight_words: words }, showing: :warm_up(words.map(text => Word.sight(text))))
   open_step(tab, "Read")
   on_card = tab.bounding_boxes(css(".stage .part"))
   next(tab)

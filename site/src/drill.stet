@@ -28,6 +28,8 @@ pub data Session {
   clean_chain: Chain? = none,
 }
 
+pub Session is Json
+
 pub fn Session.is_complete(self) -> Bool { @stickers.size >= sentences_in_a_session }
 
 // The first card is the one that's showing, and any others are chains that wait their turn.

@@ -1,7 +1,13 @@
 // The words, steps and questions that the tests share.
 import json
 import test_tabs { BrowserTab, css, open_tab, role, wait }
+import time
+import ./card { Card, Exercise }
 import ./chain { Chain }
+import ./drill { Drill, Session }
+import ./known { Known }
+import ./progress { Progress }
+import ./roster { Roster }
 import ./sounds { Sound }
 import ./word { Spelling, Word }
 
@@ -15,6 +21,17 @@ pub fn chain_of(trouble: Sound, divided: [Str]) -> Chain {
   json.decode<Chain>(json.fill(`{"trouble": ?, "words": ?}`, trouble, words))
 }
 
+// Opens the page, and presses each of these.
+pub fn open_with(labels: [Str]) -> BrowserTab {
+  tab = open_tab("/")
+  for label in labels { tab.click(label) }
+  tab
+}
+
+pub const shape_boxes = ["Added s", "End blend", "Start blend", "Two syllables"]
+
+pub fn open_with_every_shape() -> BrowserTab { open_with(shape_boxes) }
+
 // With sh, o, p and i, the only sentence is "Shop, Pip!", and the only other words are "ship",
 // "pip" and "pop". So a test can know what every card will be.
 pub fn open_shop_pip() -> BrowserTab {
@@ -24,14 +41,6 @@ pub fn open_shop_pip() -> BrowserTab {
   }
 
   tab.click("Start reading")
-  tab
-}
-
-pub const shape_boxes = ["Added s", "End blend", "Start blend", "Two syllables"]
-
-pub fn open_with_every_shape() -> BrowserTab {
-  tab = open_tab("/")
-  for box in shape_boxes { tab.click(box) }
   tab
 }
 
@@ -67,6 +76,46 @@ pub fn heading(tab: BrowserTab) -> Text { tab.texts(css("main h2")).join(" | ") 
 
 pub fn open_step(tab: BrowserTab, title: Str) { tab.click(role(:tab, title)) }
 
+pub fn stored_text(tab: BrowserTab) -> Text {
+  tab.stored(:local, "readers") else panic("nothing was saved")
+}
+
+pub fn stored_roster(tab: BrowserTab) -> Roster { json.decode<Roster>(stored_text(tab)) }
+
+pub fn stored_drill(tab: BrowserTab) -> Drill { stored_roster(tab).current.drill }
+
+// The page hears this as another tab's save.
+pub fn store_text(tab: BrowserTab, text: Str) { tab.store(:local, "readers", text) }
+
+pub fn reload_with(tab: BrowserTab, text: Str) {
+  store_text(tab, text)
+  tab.reload()
+}
+
+// A test's clock starts on this day.
+pub const first_day = time.Date.parse("2027-03-01") else panic("not a date")
+
+// Saves the record of an only child, who is partway through a session.
+pub fn plant(
+  tab: BrowserTab,
+  known: Known,
+  showing: Exercise? = none,
+  progress: Progress = Progress(),
+  session: Session = Session { day: first_day },
+  name: Str = "",
+) {
+  cards: List<Card> = if showing is some(exercise) { [Card { exercise }] } else { [] }
+  roster = json.fill(
+    `{"current": {"id": 1, "name": ?, "drill": {"known": ?, "progress": ?, "session": ?, "cards": ?}}}`,
+    name,
+    known,
+    progress,
+    session,
+    cards,
+  )
+  store_text(tab, roster)
+}
+
 // How JSON from before there were shapes is written once it has been opened.
 pub fn with_every_shape(saved: Str) -> Text {
   shapes = `"shapes":["added_s","end_blend","start_blend","two_syllables"]`
@@ -74,7 +123,7 @@ pub fn with_every_shape(saved: Str) -> Text {
 }
 
 pub const first_row = "tap → sap → sat → pat → at"
-const first_sounds = ["s as in sun", "a as in apple", "t as in tent", "p as in pig"]
+pub const first_sounds = ["s as in sun", "a as in apple", "t as in tent", "p as in pig"]
 
 // The page gives a word with a space between its parts.
 pub fn joined(tab: BrowserTab, selector: Str) -> List<Text> {
@@ -93,6 +142,16 @@ pub fn start_reading(tab: BrowserTab) {
 pub fn skip_to(tab: BrowserTab, sentence: Str) {
   open_step(tab, "Read")
   while joined(tab, ".stage .word").join(" ") != sentence { tab.click("Skip") }
+}
+
+pub fn skip_to_word(tab: BrowserTab, word: Str) {
+  open_step(tab, "Read")
+  for _ in 0..300 {
+    if tab.count(css(".stage .word[aria-label={word}]")) > 0 { return }
+    tab.click("Skip")
+  }
+
+  panic("{word} never came up")
 }
 
 // Taps a part of the sentence, and moves on to its chain.

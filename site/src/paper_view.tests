@@ -2,7 +2,7 @@
 import test_tabs { BrowserTab, css, open_tab }
 import ./helpers {
   enter_name, figures, first_row, heading, joined, next, open_after_first_chain, open_step, parts,
-  pick, row, skip_to, start_reading, stumble,
+  pick, reload_with, row, skip_to, start_reading, stored_text, stumble,
 }
 
 with test_tabs
@@ -26,7 +26,7 @@ test "a chain that she read with no tap goes home, and the rest of the page is a
     "Draw the silliest thing that you read",
   ]
   expect joined(tab, ".words li").sorted() == ["Pat", "at", "pat", "sap", "sat", "tap"]
-  expect tab.texts(css(".figures dd")) == ["1", "7", "1"]
+  expect figures(tab) == ["1", "7", "1"]
   expect tab.texts(css(".mix")) == ["The page has 5 secure words and 1 shaky one."]
 }
 
@@ -128,7 +128,7 @@ test "the row never has a sound that's been unticked" {
 }
 
 // The page saved this before a chain went home, on the third word of the chain from "tap".
-const earlier_roster =
+const roster_before_chains_went_home =
   `{"current":{"id":1,"name":"","drill":{"known":{"sounds":["s","a","t","p"],"sight_words":[],`
     + `"names":[],"shapes":[]},"progress":{"session":1,"words":{`
     + `"tap":{"is_shaky":true,"session":1,"missed":["p"]},`
@@ -143,18 +143,17 @@ const earlier_roster =
 
 test "a chain that was begun on the earlier page goes home whole, and nothing is lost" {
   tab = open_tab("/")
-  tab.store(:local, "readers", earlier_roster)
-  tab.reload()
+  reload_with(tab, roster_before_chains_went_home)
   open_step(tab, "Take home")
   expect has_no_row(tab)
 
   open_step(tab, "Read")
   expect heading(tab) == "Word chain for p as in pig" and parts(tab) == ["s", "a", "t"]
   for _ in 0..2 { tab.click("a in sat") }
-  expect tab.stored(:local, "readers") == earlier_roster
+  expect stored_text(tab) == roster_before_chains_went_home
   next(tab, times: 3)
   open_step(tab, "Take home")
-  expect row(tab) == first_row and tab.texts(css(".figures dd")) == ["1", "7", "1"]
+  expect row(tab) == first_row and figures(tab) == ["1", "7", "1"]
 }
 
 fn untick_m_after(sentence: Str, taps: [Str]) -> BrowserTab {

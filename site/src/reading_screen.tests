@@ -1,7 +1,8 @@
 import test_tabs { BrowserTab, css, open_tab, wait }
 import ./helpers {
-  enter_name, figures, first_row, heading, joined, next, open_after_first_chain, open_shop_pip,
-  open_step, parts, pick, row, skip_to, start_reading, tapped,
+  enter, enter_name, figures, first_row, first_sounds, heading, joined, next,
+  open_after_first_chain, open_shop_pip, open_step, open_with, parts, pick, row, skip_to,
+  start_reading, tapped,
 }
 
 with test_tabs
@@ -52,11 +53,7 @@ test "two stumbles lead to two chains" {
 }
 
 test "a silent e and its vowel are tapped together" {
-  tab = open_tab("/")
-  for sound in ["j as in jet", "o_e as in bone", "k as in key", "a_e as in cake"] {
-    tab.click(sound)
-  }
-
+  tab = open_with(["j as in jet", "o_e as in bone", "k as in key", "a_e as in cake"])
   tab.click("Start reading")
   expect parts(tab) == ["J", "o", "k", "e", "J", "a", "k", "e"]
   tab.click("silent e in Jake")
@@ -67,8 +64,7 @@ test "a misread sight word is said together, and has no chain" {
   tab = open_tab("/")
   tab.click("said")
   tab.type("Names", "Maya")
-  tab.type("Other sight words", "again")
-  tab.press("enter")
+  enter(tab, "Other sight words", "again")
   tab.click("Start reading")
   tab.click("sight word said")
   expect tab.texts(css(".tip")) == ["Say “said” together. It's read whole."]
@@ -316,8 +312,7 @@ test "Back after a new session on a later day gives back the earlier one's page"
 }
 
 test "a child who has never had a session starts at once" {
-  tab = open_tab("/")
-  for sound in ["s as in sun", "a as in apple", "t as in tent", "p as in pig"] { tab.click(sound) }
+  tab = open_with(first_sounds)
   wait(24h)
   open_step(tab, "Read")
   expect heading(tab) == "Sentence 1 of 8" and not tab.is_visible(start_today)

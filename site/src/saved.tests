@@ -1,16 +1,12 @@
 import json
 import test_tabs { BrowserTab, css, open_tab, wait }
 import ./helpers {
-  enter_name, next, open_after_first_chain, open_shop_pip, open_step, parts, pick, start_reading,
-  with_every_shape,
+  enter_name, first_day, next, open_after_first_chain, open_shop_pip, open_step, parts, pick,
+  reload_with, start_reading, store_text, stored_drill, stored_roster, with_every_shape,
 }
 import ./steps { Step }
 
 with test_tabs
-
-fn stored_roster(tab: BrowserTab) -> Roster {
-  json.decode<Roster>(tab.stored(:local, "readers") else panic("nothing was saved"))
-}
 
 // A tab that's frozen, or in the back/forward cache, misses what other tabs save.
 fn save_unheard(tab: BrowserTab, roster: Roster) {
@@ -24,7 +20,7 @@ test "Back, in a tab that missed a change of reader, doesn't give one child's re
   roster.add("Omar")
   save_unheard(tab, roster)
   tab.click("Back")
-  expect stored_roster(tab).current.drill.known == Known { shapes: [] }
+  expect stored_drill(tab).known == Known { shapes: [] }
 }
 
 test "a press in a tab that has fallen behind changes no record, and the tab catches up" {
@@ -43,13 +39,12 @@ test "a press in a tab that has fallen behind changes no record, and the tab cat
   open_step(tab, step)
 
   var roster = stored_roster(tab)
-  today = roster.current.drill.session.day else panic("no session")
   is_another_child = each(true, false)
   if is_another_child { roster.add("Omar") }
   roster.change_drill(copy roster.current, drill => {
     var rng = random.new(1)
     drill.set_known(Known { sounds: [:s, :a, :t, :p] }, edit rng)
-    drill.resume(today, edit rng)
+    drill.resume(first_day, edit rng)
   })
 
   save_unheard(tab, roster)
@@ -66,7 +61,7 @@ fn drills(tab: BrowserTab) -> List<Drill> {
 
 test "in two tabs over several days, an earlier day's session lasts until a button ends it" {
   set_time_limit(120s)
-  var rng = random.new(each(1..=4)), today = time.Date.parse("2027-03-01") else panic("not a date")
+  var rng = random.new(each(1..=4)), today = first_day
   tabs = [open_after_first_chain(), open_tab("/")]
   enter_name(tabs[1], "Add a reader", "Ben")
   start_reading(tabs[1])
@@ -107,7 +102,7 @@ test "in two tabs over several days, an earlier day's session lasts until a butt
     expect drills(tab) == expected
 
     // No tab offers to start a session that has already begun.
-    if stored_roster(tab).current.drill.session.day == today {
+    if stored_drill(tab).session.day == today {
       expect not tabs.any(other => other.is_visible("Start today's session"))
     }
   }
@@ -119,8 +114,7 @@ test "one child's unreadable card erases nobody's record" {
   roster.add("Omar")
   damaged = json.encode(roster).replace(`["sh","o","p"]`, `["s","h","o","p"]`)
   expect damaged != json.encode(roster)
-  tab.store(:local, "readers", damaged)
-  tab.reload()
+  reload_with(tab, damaged)
   open_step(tab, "Sounds")
   tab.click("s as in sun")
   expect stored_roster(tab).everyone().map(reader => (reader.name, reader.drill.known.sounds))
@@ -128,14 +122,14 @@ test "one child's unreadable card erases nobody's record" {
 }
 
 // Three children are each partway through a session, with a sentence on the screen.
-fn busy_roster(today: time.Date) -> Roster {
+fn busy_roster() -> Roster {
   var roster = Roster()
   for name in ["Ada", "Omar", "Zoë"] {
     roster.add(name)
     roster.change_drill(copy roster.current, drill => {
       var rng = random.new(name.size)
       drill.set_known(Known { sounds: [:s, :a, :t, :p], names: [name] }, edit rng)
-      drill.resume(today, edit rng)
+      drill.resume(first_day, edit rng)
       drill.advance(edit rng)
     })
   }
@@ -161,18 +155,17 @@ fn paths_in(tree: json.Tree, path: [Text]) -> List<List<Text>> {
 test "damage anywhere in a child's drill costs no other child, and in a card costs only cards" {
   set_time_limit(120s)
   tab = open_shop_pip()
-  whole = busy_roster(stored_roster(tab).current.drill.session.day else panic("no session"))
+  whole = busy_roster()
   tree = json.parse(json.encode(whole)).tree()
   (place, id) = each((["current"].list(), 4), (["others", "1"].list(), 3))
   for path in paths_in(tree, []) {
     if not path.starts_with(place.map(step => Text(step)) + ["drill"]) { continue }
     var damaged = copy tree
     expect damaged.put_at(path.map(step => step[..]), json.parse("0.5").tree())
-    tab.store(:local, "readers", damaged.json())
+    store_text(tab, damaged.json())
 
     // The page saves all that it was able to read.
-    tab.click(css("#readers"))
-    tab.click(css("[role^=menuitem]", text: "Ada"))
+    pick(tab, "Ada")
     kept = stored_roster(tab).everyone()
     expect kept.map(reader => reader.name) == ["Ada", "Omar", "Zoë"]
     for i, reader in whole.everyone() {
@@ -190,7 +183,7 @@ test "damage in the chain for home costs only that chain, and damage in a card d
   tab.click("Sh in shop")
   next(tab, times: 4)  // That's the sentence, and then "shop", "ship" and "pip".
   tab.click("i in Pip")
-  whole = stored_roster(tab).current.drill
+  whole = stored_drill(tab)
   expect whole.chain_for_home().size == 3 and whole.cards.size == 1
 
   (text, ship) = (json.encode(stored_roster(tab)), `["sh","i","p"]`)
@@ -216,12 +209,10 @@ test "a child whose own drill can't be read is told apart, and its text is kept"
   roster.rename(1, "Ada")
   drill = json.encode(roster.current.drill).replace(`"o","sh"]`, `"o","ew"]`)
   roster.add("Omar")
-  tab.store(:local, "readers", json.encode(roster).replace(`"o","sh"]`, `"o","ew"]`))
-  tab.reload()
+  reload_with(tab, json.encode(roster).replace(`"o","sh"]`, `"o","ew"]`))
   expect tab.count(css(".alert")) == 0
 
-  tab.click(css("#readers"))
-  tab.click(css("[role^=menuitem]", text: "Ada"))
+  pick(tab, "Ada")
   tab.reload()
   expect tab.texts(css(".alert"))
     == ["What was saved for Ada couldn't be read, so this reader has started afresh."]
@@ -231,7 +222,7 @@ test "a child whose own drill can't be read is told apart, and its text is kept"
 }
 
 // This was saved while typed words lost their capitals, and sentences still had "lick".
-const earlier_roster =
+const roster_before_capitals =
   `{"current":{"id":1,"name":"","drill":{"known":{"sounds":["s","t","i","l","ck"],`
     + `"sight_words":["said","monday","tv","I'm","down"],"names":["Maya"]},"progress":{"session":1,`
     + `"words":{"Maya":{"is_shaky":false,"session":1,"missed":[]},`
@@ -246,12 +237,11 @@ const earlier_roster =
 
 test "a record from before the sight words were mended opens with nothing lost" {
   tab = open_tab("/")
-  tab.store(:local, "readers", earlier_roster)
-  tab.reload()
+  reload_with(tab, roster_before_capitals)
   expect tab.texts(css(".chip")) == ["Maya ×", "monday ×", "tv ×", "I'm ×", "down ×"]
   open_step(tab, "Read")
   expect parts(tab) == ["Maya", "s", "i", "t", "s"]
   open_step(tab, "Take home")
   expect tab.texts(css(".words li")).sorted() == ["Maya", "l i ck", "l i ck s", "monday"]
-  expect json.encode(stored_roster(tab)) == with_every_shape(earlier_roster)
+  expect json.encode(stored_roster(tab)) == with_every_shape(roster_before_capitals)
 }

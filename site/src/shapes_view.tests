@@ -1,7 +1,8 @@
-import json
 import test_tabs { BrowserTab, css, open_tab, wait }
+import ./card { Exercise }
 import ./helpers {
-  enter, enter_name, heading, next, open_step, parts, pick, shape_boxes, sounded, tapped,
+  enter, enter_name, first_sounds, heading, next, open_step, open_with, parts, pick, plant,
+  reload_with, shape_boxes, skip_to_word, sounded, stored_drill, stored_text, tapped,
   with_every_shape,
 }
 
@@ -9,22 +10,16 @@ with test_tabs
 
 const first_six = "Tick all up to here: First sounds"
 
-fn open_with(labels: [Str]) -> BrowserTab {
-  tab = open_tab("/")
-  for label in labels { tab.click(label) }
-  tab
-}
-
 fn ticked(tab: BrowserTab) -> List<Text> {
   shape_boxes.filter(box => tab.is_checked(box)).map(box => Text(box))
 }
 
-fn figures(tab: BrowserTab) -> List<Text> { tab.texts(css(".shape small")) }
+fn box_figures(tab: BrowserTab) -> List<Text> { tab.texts(css(".shape small")) }
 
 fn marked(tab: BrowserTab) -> List<Text> { tab.texts(css(".shape:has(.shaky) strong")) }
 
 // The words in some part of the page, in small letters and with no punctuation.
-fn words_in(tab: BrowserTab, within: Str) -> List<Text> {
+fn words_drawn(tab: BrowserTab, within: Str) -> List<Text> {
   drawn = tab.texts(css("{within} .word"))
   drawn.map(text => text.lower_ascii().bytes.filter(byte => byte is 'a'..='z').utf8_lossy())
 }
@@ -33,22 +28,12 @@ fn words_in_sentences(tab: BrowserTab, count: Int) -> Set<Text> {
   open_step(tab, "Read")
   var seen = Set<Text>()
   for _ in 0..count {
-    for word in words_in(tab, ".stage") { seen.add(word) }
+    for word in words_drawn(tab, ".stage") { seen.add(word) }
     tab.click("Skip")
   }
 
   open_step(tab, "Sounds")
   seen
-}
-
-fn skip_to(tab: BrowserTab, word: Str) {
-  open_step(tab, "Read")
-  for _ in 0..300 {
-    if tab.count(css(".stage .word[aria-label={word}]")) > 0 { return }
-    tab.click("Skip")
-  }
-
-  panic("{word} never came up")
 }
 
 test "a new child has no shape ticked, and each box ticks only itself" {
@@ -79,8 +64,8 @@ test "sentences have only the shapes that are ticked" {
 }
 
 test "a chain stops when no word of her shapes fits" {
-  tab = open_with(["s as in sun", "a as in apple", "t as in tent", "p as in pig"])
-  skip_to(tab, "tap")
+  tab = open_with(first_sounds)
+  skip_to_word(tab, "tap")
   tab.click("p in tap")
   next(tab, times: 5)
   expect tab.texts(css(".links li")) == ["tap", "sap", "sat", "pat", "at"]
@@ -90,7 +75,7 @@ test "a chain stops when no word of her shapes fits" {
 test "a name with an unticked shape is read whole, until the shape is ticked" {
   tab = open_with([first_six])
   enter(tab, "Names", "Stan")
-  skip_to(tab, "Stan")
+  skip_to_word(tab, "Stan")
   expect tab.texts(css(".stage [data-shape=whole_word]")) == ["Stan"]
   tab.click("sight word Stan")
   next(tab)
@@ -98,7 +83,7 @@ test "a name with an unticked shape is read whole, until the shape is ticked" {
 
   open_step(tab, "Sounds")
   tab.click("Start blend")
-  skip_to(tab, "Stan")
+  skip_to_word(tab, "Stan")
   expect tab.texts(css(".stage [aria-label=Stan] .part")) == ["S", "t", "a", "n"]
   expect tab.count(css("[data-shape=whole_word]")) == 0
 }
@@ -108,28 +93,28 @@ test "unticking a shape midway takes its words off the card, the warm-up and the
   is_unticked = each(true, false)
   tab = open_with([first_six, "Start blend", "Start reading"])
   next(tab, times: 4)  // The take-home page needs secure words to carry a shaky one.
-  skip_to(tab, "spat")
+  skip_to_word(tab, "spat")
   tab.click("p in spat")
   next(tab)
-  expect words_in(tab, ".stage") == ["spat"]
+  expect words_drawn(tab, ".stage") == ["spat"]
   if is_unticked {
     open_step(tab, "Sounds")
     tab.click("Start blend")
     open_step(tab, "Read")
     expect heading(tab) == "Sentence 6 of 8" and tab.is_disabled("Back")
-    expect not words_in(tab, ".stage").any(word => word.first_bytes(2) is "sp" | "st" | "sn")
+    expect not words_drawn(tab, ".stage").any(word => word.first_bytes(2) is "sp" | "st" | "sn")
   }
 
   wait(24h)
   tab.reload()
   tab.click("Start today's session")
-  expect words_in(tab, ".stage").has("spat") == not is_unticked
+  expect words_drawn(tab, ".stage").has("spat") == not is_unticked
   open_step(tab, "Take home")
-  expect tab.is_visible("Print") and words_in(tab, ".paper").has("spat") == not is_unticked
+  expect tab.is_visible("Print") and words_drawn(tab, ".paper").has("spat") == not is_unticked
 
   open_step(tab, "Sounds")
   if is_unticked { tab.click("Start blend") }
-  expect figures(tab)[2].ends_with(" secure, 1 shaky")
+  expect box_figures(tab)[2].ends_with(" secure, 1 shaky")
 }
 
 test "yells and spell are ways of quoting only once their shapes are ticked" {
@@ -142,14 +127,14 @@ test "yells and spell are ways of quoting only once their shapes are ticked" {
   tab.click(box)
   expect tab.count(css(".waiting")) == 0
   for _ in 0..4 {
-    skip_to(tab, "because")
-    expect words_in(tab, ".stage").has(verb) and not words_in(tab, ".stage").has(other)
+    skip_to_word(tab, "because")
+    expect words_drawn(tab, ".stage").has(verb) and not words_drawn(tab, ".stage").has(other)
     tab.click("Skip")
   }
 }
 
 // The page saved this before there were shapes, at the second word of a chain from "spat".
-const earlier_roster =
+const roster_before_shapes =
   `{"current":{"id":1,"name":"","drill":{"known":{"sounds":["s","a","t","p","i","n"],`
     + `"sight_words":[],"names":[]},"progress":{"session":1,"words":{`
     + `"an":{"is_shaky":false,"session":1,"missed":[]},`
@@ -164,13 +149,12 @@ const earlier_roster =
 
 test "a child from before there were shapes has all four, and one who's added has none" {
   tab = open_tab("/")
-  tab.store(:local, "readers", earlier_roster)
-  tab.reload()
+  reload_with(tab, roster_before_shapes)
   expect ticked(tab).size == 4
   open_step(tab, "Read")
   expect parts(tab) == ["s", "p", "a", "n"] and tapped(tab) == ["n"]
   for _ in 0..2 { tab.click("a in span") }
-  expect tab.stored(:local, "readers") == with_every_shape(earlier_roster)
+  expect stored_text(tab) == with_every_shape(roster_before_shapes)
 
   enter_name(tab, "Add a reader", "Ada")
   expect ticked(tab) == []
@@ -189,8 +173,7 @@ test "a child who starts afresh has no shape, and one who already had is still w
     (`{"current":{"id":1,"drill":{"known":{"sounds":[]}},"unreadable_drill":"0"}}`, 4),
     (`{oops`, 0),
   )
-  tab.store(:local, "readers", roster)
-  tab.reload()
+  reload_with(tab, roster)
   expect ticked(tab).size == shapes and tab.has_text(css(".alert"), "started afresh")
 }
 
@@ -212,10 +195,10 @@ test "the preview leads to the boxes and doesn't cover them, on a desktop or a p
 test "an unticked box says how many more words it would give her" {
   tab = open_with([first_six])
   expect tab.texts(css(".count")) == ["23 words to sound out"]
-  expect figures(tab) == ["5 more words", "3 more words", "6 more words", "0 more words"]
+  expect box_figures(tab) == ["5 more words", "3 more words", "6 more words", "0 more words"]
   tab.click("Added s")
   expect tab.texts(css(".count")) == ["28 words to sound out"]
-  expect figures(tab) == ["0 secure, 0 shaky", "4 more words", "7 more words", "0 more words"]
+  expect box_figures(tab) == ["0 secure, 0 shaky", "4 more words", "7 more words", "0 more words"]
   for box in shape_boxes[1..] { tab.click(box) }
   expect tab.texts(css(".count")) == ["39 words to sound out"]
 }
@@ -223,11 +206,9 @@ test "an unticked box says how many more words it would give her" {
 // Puts a card of these words ahead of her, and leaves the rest of her drill as it is.
 fn show_words(tab: BrowserTab, divided: [Str]) {
   open_step(tab, "Read")
-  words = divided.map(word => sounded(word))
-  cards = json.parse(json.fill(`[{"exercise": {"warm_up": ?}}]`, words)).tree()
-  var roster = json.parse(tab.stored(:local, "readers") else panic("nothing was saved")).tree()
-  expect roster.put_at(["current", "drill", "cards"], cards)
-  tab.store(:local, "readers", roster.json())
+  drill = stored_drill(tab)
+  words = Exercise.warm_up(divided.map(word => sounded(word)))
+  plant(tab, drill.known, showing: words, progress: drill.progress, session: drill.session)
 }
 
 test "a shape is marked, and sent home, while its shaky words outnumber the secure ones" {
@@ -236,13 +217,14 @@ test "a shape is marked, and sent home, while its shaky words outnumber the secu
   for part in ["p in spin", "p in spat"] { tab.click(part) }
   next(tab)
   open_step(tab, "Sounds")
-  expect figures(tab)[2] == "2 secure, 2 shaky" and marked(tab) == []
+  expect box_figures(tab)[2] == "2 secure, 2 shaky" and marked(tab) == []
 
   // This tap counts, though Next isn't pressed.
   show_words(tab, ["s.n.a.p.s"])
   tab.click("n in snaps")
   open_step(tab, "Sounds")
-  expect figures(tab) == ["0 secure, 1 shaky", "4 more words", "2 secure, 3 shaky", "0 more words"]
+  expect box_figures(tab)
+    == ["0 secure, 1 shaky", "4 more words", "2 secure, 3 shaky", "0 more words"]
   expect marked(tab) == ["Start blend"]
   open_step(tab, "Take home")
   expect tab.texts(css(".shapes-to-watch")) == ["Shapes to watch: Start blend"]
@@ -252,7 +234,7 @@ test "a shape is marked, and sent home, while its shaky words outnumber the secu
   show_words(tab, ["s.p.a.n"])
   next(tab)
   open_step(tab, "Sounds")
-  expect figures(tab)[2] == "3 secure, 3 shaky" and marked(tab) == []
+  expect box_figures(tab)[2] == "3 secure, 3 shaky" and marked(tab) == []
   open_step(tab, "Take home")
   expect tab.is_visible("Print") and tab.count(css(".shapes-to-watch")) == 0
 }

@@ -1,10 +1,10 @@
-import json
 import random
 import test_tabs { BrowserTab, css, open_tab, wait }
 import ./chain { Chain }
+import ./drill { Session }
 import ./helpers {
-  chain_of, expect_whole_page, figures, heading, next, open_shop_pip, open_step,
-  open_with_every_shape,
+  chain_of, expect_whole_page, figures, first_day, heading, next, open_shop_pip, open_step,
+  open_with_every_shape, plant,
 }
 import ./known { Known, common_sight_words }
 import ./progress { Progress }
@@ -152,17 +152,9 @@ fn open_crowded_page(
     }
   }
 
-  drill = json.fill(
-    `{"known": ?, "progress": ?, "session": {"day": "2027-03-01", "stickers": ?, "clean_chain": ?}}`,
-    known,
-    progress,
-    List.filled(8, Text("⭐")),
-    clean_chain,
-  )
-  roster =
-    json.fill(`{"current": {"id": 1, "name": ?, "drill": ?}}`, name, json.parse(drill).tree())
+  session = Session { day: first_day, stickers: List.filled(8, Text("⭐")), clean_chain }
   tab = open_tab("/")
-  tab.store(:local, "readers", roster)
+  plant(tab, known, progress: progress, session: session, name: name)
   open_step(tab, "Take home")
   tab
 }
@@ -224,9 +216,9 @@ test "on a phone the chain wraps between its words, and none is cut off" {
   tab = open_crowded_page("Ada", clean_chain: each(long_chain(), widest_chain()))
   for width in [390, 320] {
     tab.resize(width, 740)
-    (row, links) = (tab.bounding_box(css(".chain")), tab.bounding_boxes(css(".chain .link")))
+    (frame, links) = (tab.bounding_box(css(".chain")), tab.bounding_boxes(css(".chain .link")))
     expect links.size == 6 and links[5].y >= links[0].y + links[0].height
-    expect links.all(box => box.x >= row.x and box.x + box.width <= row.x + row.width)
+    expect links.all(box => box.x >= frame.x and box.x + box.width <= frame.x + frame.width)
     expect links.all(box => (box.height - links[0].height).abs() < 1.0)
     expect not tab.overflows_horizontally(css("html, .paper, .chain .link, .chain .word"))
   }

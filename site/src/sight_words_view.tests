@@ -1,5 +1,5 @@
 import test_tabs { BrowserTab, css, open_tab }
-import ./helpers { enter, next, open_step, open_with_every_shape, parts }
+import ./helpers { enter, next, open_step, open_with_every_shape, parts, plant, skip_to_word }
 
 with test_tabs
 
@@ -173,15 +173,14 @@ test "pasted words that have joined letters are as if they had been typed" {
     expect tab.texts(css(".stage [aria-label={word}]")) == ["“ {drawn} !”"]
   }
 
-  while tab.count(css(".stage [aria-label=fin]")) == 0 { tab.click("Skip") }
+  skip_to_word(tab, "fin")
   expect tab.texts(css(".stage [aria-label=fin] .part")).join(" ").lower_ascii() == "f i n"
 }
 
 test "a saved word that has joined letters is respelled when it's typed again" {
   (word, name) = each(("first", "Sofia"), ("ﬁrst", "Soﬁa"))
   tab = open_tab("/")
-  known = `{"sight_words": ["ﬁrst"], "names": ["Soﬁa"]}`
-  tab.store(:local, "readers", `{"current": {"id": 1, "drill": {"known": ` + known + "}}}")
+  plant(tab, Known { sight_words: ["ﬁrst"], names: ["Soﬁa"] })
   expect tab.texts(css(".chip")) == ["Soﬁa ×", "ﬁrst ×"]
   enter(tab, "Other sight words", word)
   enter(tab, "Names", name)

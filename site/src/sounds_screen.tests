@@ -1,7 +1,5 @@
-import json
 import test_tabs { css, open_tab, wait }
-import ./helpers { next, open_shop_pip, open_step, open_with_every_shape }
-import ./roster { Roster }
+import ./helpers { next, open_shop_pip, open_step, open_with_every_shape, stored_drill }
 
 with test_tabs
 
@@ -20,8 +18,7 @@ test "each box ticks its own sound, and no other" {
   tab = open_tab("/")
   for sound in Sound.all {
     tab.click(sound.description())
-    saved_text = tab.stored(:local, "readers") else panic("nothing was saved")
-    expect json.decode<Roster>(saved_text).current.drill.known.sounds == [sound]
+    expect stored_drill(tab).known.sounds == [sound]
     tab.click(sound.description())
   }
 }

@@ -1,8 +1,9 @@
 // A word is never cut in two, wherever she reads it.
-import json
 import test_tabs { BrowserTab, css, open_tab }
-import ./card { Card, Exercise }
-import ./helpers { enter, expect_whole_page, expect_whole_words, next, open_step, start_reading }
+import ./card { Exercise }
+import ./helpers {
+  enter, expect_whole_page, expect_whole_words, next, open_step, plant, start_reading,
+}
 import ./known { Known }
 import ./sentence { Sentence }
 import ./word { Word }
@@ -58,12 +59,7 @@ fn show_word(tab: BrowserTab, text: Str, is_warm_up: Bool) {
     :sentence(Sentence { tokens, sticker: "" })
   }
 
-  roster = json.fill(
-    `{"current": {"id": 1, "drill": {"known": ?, "session": {"day": "2027-03-01"}, "cards": [?]}}}`,
-    Known { sight_words: ["I", "said"], names: [text] },
-    Card { exercise },
-  )
-  tab.store(:local, "readers", roster)
+  plant(tab, Known { sight_words: ["I", "said"], names: [text] }, showing: exercise)
 }
 
 test "fifteen of any letter stay on one line of the narrowest card, with their punctuation" {
