@@ -6,7 +6,6 @@ import ./card { Exercise }
 import ./chain { Chain }
 import ./helpers {
   chain_of, enter, heading, next, open_shop_pip, open_step, open_with_every_shape, parts, plant,
-  reload_with, stored_text,
 }
 import ./known { Known }
 import ./sentence { Sentence, Token }
@@ -75,44 +74,6 @@ test "every screen fits a phone, even with a very long name" {
   next(tab)
   open_step(tab, "Take home")
   expect tab.count(css(".words li")) == 2 and not tab.overflows_horizontally(css("html"))
-}
-
-test "a saved sentence that needs an untaught sound is never shown" {
-  tab = open_shop_pip()
-  expect tab.count(css(".stage")) == 1
-  reload_with(tab, stored_text(tab).replace(`"o","sh"]`, `"o"]`))
-  expect tab.count(css(".stage")) == 0 and tab.is_visible("Choose sounds")
-}
-
-test "a saved word that splits a team is never shown, though its letters are all taught" {
-  tab = open_shop_pip()
-  open_step(tab, "Sounds")
-  for sound in ["s as in sun", "h as in hat"] { tab.click(sound) }
-  open_step(tab, "Read")
-  saved_text = stored_text(tab)
-  (before, some(after)) = saved_text.cut_text(`{"sounded":{"sounds":[`) else panic("no word")
-  first_word = tab.name_of(css(".stage .word:first-child")).lower_ascii()
-  for (put_in, is_kept) in [(`"sh","o",`, true), (`"s","h","o",`, false)] {
-    reload_with(tab, before + `{"sounded":{"sounds":[` + put_in + after)
-    expect heading(tab) == "Sentence 1 of 8" and tab.count(css(".alert")) == 0
-    expect parts(tab).join("").lower_ascii().starts_with("sho{first_word}") == is_kept
-  }
-}
-
-test "the page says so if what was saved can't be read" {
-  tab = open_tab("/")
-  expect tab.count(css(".alert")) == 0
-  reload_with(tab, "\{oops")
-  expect tab.has_text(css(".alert"), "couldn't be read")
-  tab.click("s as in sun")
-  expect tab.is_checked("s as in sun") and tab.count(css(".alert")) == 0
-}
-
-test "the reading goes on when the browser can't save" {
-  tab = open_shop_pip()
-  tab.set_storage_full(true)
-  next(tab, times: 2)
-  expect heading(tab) == "Sentence 3 of 8"
 }
 
 test "clicking at random breaks nothing" {

@@ -74,6 +74,10 @@ pub fn tapped(tab: BrowserTab) -> List<Text> { tab.texts(css(".part[aria-pressed
 
 pub fn heading(tab: BrowserTab) -> Text { tab.texts(css("main h2")).join(" | ") }
 
+pub fn ticked_shapes(tab: BrowserTab) -> List<Text> {
+  shape_boxes.filter(box => tab.is_checked(box)).map(box => Text(box))
+}
+
 pub fn open_step(tab: BrowserTab, title: Str) { tab.click(role(:tab, title)) }
 
 pub fn stored_text(tab: BrowserTab) -> Text {

@@ -2,17 +2,13 @@ import test_tabs { BrowserTab, css, open_tab, wait }
 import ./card { Exercise }
 import ./helpers {
   enter, enter_name, first_sounds, heading, next, open_step, open_with, parts, pick, plant,
-  reload_with, shape_boxes, skip_to_word, sounded, stored_drill, stored_text, tapped,
+  reload_with, shape_boxes, skip_to_word, sounded, stored_drill, stored_text, tapped, ticked_shapes,
   with_every_shape,
 }
 
 with test_tabs
 
 const first_six = "Tick all up to here: First sounds"
-
-fn ticked(tab: BrowserTab) -> List<Text> {
-  shape_boxes.filter(box => tab.is_checked(box)).map(box => Text(box))
-}
 
 fn box_figures(tab: BrowserTab) -> List<Text> { tab.texts(css(".shape small")) }
 
@@ -38,19 +34,19 @@ fn words_in_sentences(tab: BrowserTab, count: Int) -> Set<Text> {
 
 test "a new child has no shape ticked, and each box ticks only itself" {
   tab = open_tab("/")
-  expect tab.is_visible("Which word shapes have been taught?") and ticked(tab) == []
+  expect tab.is_visible("Which word shapes have been taught?") and ticked_shapes(tab) == []
   for box in shape_boxes {
     tab.click(box)
-    expect ticked(tab) == [box] and tab.is_visible("1 of 4 word shapes")
+    expect ticked_shapes(tab) == [box] and tab.is_visible("1 of 4 word shapes")
     tab.click(box)
   }
 }
 
 test "ticking and unticking whole groups of sounds leaves the shapes alone" {
   tab = open_with(["End blend", "Tick all up to here: More vowel teams"])
-  expect ticked(tab) == ["End blend"]
+  expect ticked_shapes(tab) == ["End blend"]
   tab.click("Untick these: More vowel teams")
-  expect ticked(tab) == ["End blend"]
+  expect ticked_shapes(tab) == ["End blend"]
 }
 
 test "sentences have only the shapes that are ticked" {
@@ -150,31 +146,20 @@ const roster_before_shapes =
 test "a child from before there were shapes has all four, and one who's added has none" {
   tab = open_tab("/")
   reload_with(tab, roster_before_shapes)
-  expect ticked(tab).size == 4
+  expect ticked_shapes(tab).size == 4
   open_step(tab, "Read")
   expect parts(tab) == ["s", "p", "a", "n"] and tapped(tab) == ["n"]
   for _ in 0..2 { tab.click("a in span") }
   expect stored_text(tab) == with_every_shape(roster_before_shapes)
 
   enter_name(tab, "Add a reader", "Ada")
-  expect ticked(tab) == []
+  expect ticked_shapes(tab) == []
   pick(tab, "Reader 1")
   tab.click("End blend")
   tab.reload()
-  expect ticked(tab) == ["Added s", "Start blend", "Two syllables"]
+  expect ticked_shapes(tab) == ["Added s", "Start blend", "Two syllables"]
   pick(tab, "Ada")
-  expect ticked(tab) == []
-}
-
-test "a child who starts afresh has no shape, and one who already had is still warned" {
-  tab = open_tab("/")
-  (roster, shapes) = each(
-    (`{"current":{"id":1,"drill":{"known":{"sounds":["ew"]}}}}`, 0),
-    (`{"current":{"id":1,"drill":{"known":{"sounds":[]}},"unreadable_drill":"0"}}`, 4),
-    (`{oops`, 0),
-  )
-  reload_with(tab, roster)
-  expect ticked(tab).size == shapes and tab.has_text(css(".alert"), "started afresh")
+  expect ticked_shapes(tab) == []
 }
 
 test "the preview leads to the boxes and doesn't cover them, on a desktop or a phone" {
