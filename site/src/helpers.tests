@@ -173,32 +173,3 @@ pub fn open_after_first_chain() -> BrowserTab {
   open_step(tab, "Take home")
   tab
 }
-
-// Each word in `area` is on one line, inside it and clear of the others. At least one has to be
-// short, since a word that has wrapped is known by being taller than the rest.
-pub fn expect_whole_words(tab: BrowserTab, area: Str) {
-  frame = tab.bounding_box(css(area))
-  pieces = tab.bounding_boxes(css("{area} .part"))
-  expect pieces.all(box => (box.height - pieces[0].height).abs() < 1.0)
-  expect not tab.overflows_horizontally(css("html, {area}, {area} .word, {area} .part"))
-  words = tab.bounding_boxes(css("{area} .word, {area} .stars"))
-  for i, box in words {
-    expect box.x >= frame.x - 0.5 and box.x + box.width <= frame.x + frame.width + 0.5
-    expect not words[..i].any(other => other.overlaps(box))
-  }
-}
-
-pub fn expect_whole_page(tab: BrowserTab) {
-  for width in [320, 1280] {
-    tab.resize(width, 740)
-    for area in [".words", ".sentences"] { expect_whole_words(tab, area) }
-  }
-
-  tab.set_printing(true)
-  for area in [".words", ".sentences"] { expect_whole_words(tab, area) }
-  expect not tab.overflows_horizontally(css(".paper header, .paper h2"))
-
-  // Inside the margins, Letter is 950 pixels high.
-  expect tab.bounding_box(css(".page")).height <= 950.0
-  tab.set_printing(false)
-}

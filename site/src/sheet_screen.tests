@@ -1,15 +1,5 @@
-import random
-import test_tabs { BrowserTab, css, open_tab, wait }
-import ./chain { Chain }
-import ./drill { Session }
-import ./helpers {
-  chain_of, expect_whole_page, figures, first_day, heading, next, open_shop_pip, open_step,
-  open_with_every_shape, plant,
-}
-import ./known { Known, common_sight_words }
-import ./progress { Progress }
-import ./sounds { Sound }
-import ./vocabulary { Vocabulary }
+import test_tabs { BrowserTab, css, wait }
+import ./helpers { figures, heading, next, open_shop_pip, open_step, open_with_every_shape }
 
 with test_tabs
 
@@ -131,121 +121,4 @@ test "the page has the session's date, even when it's printed on a later day" {
   wait(72h)
   tab.click("Stop early")
   expect tab.texts(css(".paper hgroup p")) == ["Mar 1, 2027"]
-}
-
-// Her secure words are long, so that sentences wrap. She missed every sound of all the others.
-fn open_crowded_page(
-  name: Str,
-  clean_chain: Chain? = none,
-  names: List<Text> = ["Alexandria-Josephine"],
-) -> BrowserTab {
-  known = Known { sounds: Sound.all, sight_words: common_sight_words, names }
-
-  var progress = Progress()
-  for i, entry in Vocabulary(known).entries {
-    if entry.word is :sight(_)
-        or entry.role == :helper
-        or (entry.word.text().size >= 6 and i % 3 == 0) {
-      progress.note_right(entry.word)
-    } else {
-      progress.note_misread(entry.word, entry.word.sounds())
-    }
-  }
-
-  session = Session { day: first_day, stickers: List.filled(8, Text("⭐")), clean_chain }
-  tab = open_tab("/")
-  plant(tab, known, progress: progress, session: session, name: name)
-  open_step(tab, "Take home")
-  tab
-}
-
-test "a crowded page names all four shapes in order, and still fits one sheet" {
-  set_time_limit(120s)
-  tab = open_crowded_page("Alexandria Wolfeschlegel")
-  expect tab.texts(css(".shapes-to-watch"))
-    == ["Shapes to watch: Added s, End blend, Start blend, Two syllables"]
-  var tallest = 0.0
-  for _ in 0..20 {
-    tab.set_printing(true)
-    tallest = max(tallest, tab.bounding_box(css(".sentences")).height)
-    expect tab.bounding_box(css(".page")).height <= 950.0
-    tab.set_printing(false)
-    tab.click("Shuffle the page")
-  }
-
-  expect tallest > 260.0  // One of those pages had two sentences that wrapped.
-}
-
-fn long_chain() -> Chain {
-  chain_of(:r, [
-    "t.r.i.ck.s", "b.r.i.ck.s", "b.r.i.ck", "b.r.i.ng", "b.r.i.ng.s_bugs", "r.i.ng.s_bugs",
-  ])
-}
-
-// A search of the bank found none wider, in DejaVu Sans.
-fn widest_chain() -> Chain {
-  chain_of(:m, ["ch.i.m.p.s", "ch.o.m.p.s", "ch.o.m.p", "ch.a.m.p", "c.a.m.p", "c.a.m.p.s"])
-}
-
-test "a crowded page still fits one sheet with a long chain, which takes one line" {
-  set_time_limit(120s)
-  tab = open_crowded_page(
-    "Alexandria Wolfeschlegel",
-    clean_chain: each(long_chain(), widest_chain()),
-  )
-  expect tab.count(css(".words li")) == 20 and tab.count(css(".sentences li")) == 4
-  expect tab.count(css(".to-watch")) == 1
-  expect tab.texts(css(".shapes-to-watch"))
-    == ["Shapes to watch: Added s, End blend, Start blend, Two syllables"]
-  var tallest = 0.0
-  for _ in 0..10 {
-    tab.set_printing(true)
-    tallest = max(tallest, tab.bounding_box(css(".sentences")).height)
-    links = tab.bounding_boxes(css(".chain .link"))
-    expect links.size == 6 and links.all(box => box.y == links[0].y)
-    expect tab.bounding_box(css(".page")).height <= 950.0
-    tab.set_printing(false)
-    tab.click("Shuffle the page")
-  }
-
-  expect tallest > 260.0  // One of those pages had two sentences that wrapped.
-}
-
-test "on a phone the chain wraps between its words, and none is cut off" {
-  set_time_limit(120s)
-  tab = open_crowded_page("Ada", clean_chain: each(long_chain(), widest_chain()))
-  for width in [390, 320] {
-    tab.resize(width, 740)
-    (frame, links) = (tab.bounding_box(css(".chain")), tab.bounding_boxes(css(".chain .link")))
-    expect links.size == 6 and links[5].y >= links[0].y + links[0].height
-    expect links.all(box => box.x >= frame.x and box.x + box.width <= frame.x + frame.width)
-    expect links.all(box => (box.height - links[0].height).abs() < 1.0)
-    expect not tab.overflows_horizontally(css("html, .paper, .chain .link, .chain .word"))
-  }
-}
-
-test "however many long names she has, each is whole, and a crowded page fits one sheet" {
-  set_time_limit(240s)
-  (letters, child) = each(
-    ("abcdefghijklmnopqrstuvwxyz", "ALEXANDRIA WOLFESCHLEGEL"),
-    ("mw", "Mmmmmmmmmmmmmmm Wwwwwwww"),
-    ("WЩŒ", "WWWWWWWWWWWWWWW"),
-  )
-  var rng = random.new(1), names = List<Text>()
-  choices = letters.chars.list()
-  for _ in 0..400 {
-    var name = "W"
-    for _ in 0..14 - rng.below(2) * rng.below(9) {
-      name.push_char(choices[rng.below(choices.size)])
-    }
-
-    names.push_unique(name)
-  }
-
-  tab = open_crowded_page(child, clean_chain: each(none, some(widest_chain())), names: names)
-  for _ in 0..8 {
-    expect tab.count(css(".words li")) == 20 and tab.count(css(".sentences li")) == 4
-    expect_whole_page(tab)
-    tab.click("Shuffle the page")
-  }
 }

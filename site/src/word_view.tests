@@ -1,99 +1,40 @@
-// A word is never cut in two, wherever she reads it.
-import test_tabs { BrowserTab, css, open_tab }
-import ./card { Exercise }
-import ./helpers {
-  enter, expect_whole_page, expect_whole_words, next, open_step, plant, start_reading,
-}
+// Letters are drawn apart. That a word fits its line is tested in widths.tests.
+import test_tabs { css, open_tab }
+import ./helpers { chain_of, next, open_step, plant }
 import ./known { Known }
-import ./sentence { Sentence }
 import ./word { Word }
 
 with test_tabs
 
-const long_words = "something grandmother Wednesday everything grandfather sometimes somewhere "
-  + "neighborhood tomorrow remember"
-
-fn expect_whole_on_phones(tab: BrowserTab, area: Str) {
-  for width in [320, 375, 390] {
-    tab.resize(width, 740)
-    expect_whole_words(tab, area)
-  }
-}
-
-test "long sight words and a long name are whole on their cards, and on the take-home page" {
-  set_time_limit(240s)
+// A test can't see a letter's shape, but a ligature is narrower than the letters that it joins. So
+// each word here is measured against one that has the same letters in an order that can't be
+// joined.
+test "f isn't run together with i or with f in a chain's links" {
+  set_time_limit(120s)
   tab = open_tab("/")
-  tab.click("said")
-  enter(tab, "Other sight words", long_words)
-  enter(tab, "Names", "Mohammed")
-  start_reading(tab)
-  var unread = (long_words + " Mohammed").words().list().map(word => Text(word))
-  while not unread.is_empty() {
-    if tab.is_visible("Start a new session") { tab.click("Start a new session") }
-    showing = unread.filter(word => tab.count(css(".word[aria-label={word}]")) > 0)
-    if showing.is_empty() {
-      tab.click("Skip")
-      continue
+  for words in [["f.i.n.f.i.n", "n.i.f.n.i.f"], ["u.ff.u.ff.u", "f.u.f.u.f.u.f"]] {
+    var widths = List<F64>()
+    for word in words {
+      plant(tab, Known { sounds: Sound.all }, showing: :chain(chain_of(:f, [word])))
+      open_step(tab, "Read")
+      expect tab.texts(css(".links li")) == [word.replace(".", "")]
+      widths.push(tab.bounding_box(css(".links li")).width)
     }
 
-    expect_whole_on_phones(tab, ".stage")
-    unread.retain(word => not showing.has(word))
-    next(tab)
-  }
-
-  open_step(tab, "Take home")
-  expect tab.count(css(".words [data-shape=whole_word]")) == 12
-  for _ in 0..8 {
-    expect_whole_page(tab)
-    tab.click("Shuffle the page")
+    expect (widths[0] - widths[1]).abs() < 0.1
   }
 }
 
-// Her card has `text`, and so does any sentence that the Sounds screen can show.
-fn show_word(tab: BrowserTab, text: Str, is_warm_up: Bool) {
-  (word, short) = (Word.sight(text), Word.sight("I"))
-  tokens: List<Token> = [Token { word, before: "“", after: "”?" }, Token { word: short }]
-  exercise: Exercise = if is_warm_up {
-    :warm_up([word, short])
-  } else {
-    :sentence(Sentence { tokens, sticker: "" })
-  }
-
-  plant(tab, Known { sight_words: ["I", "said"], names: [text] }, showing: exercise)
-}
-
-test "fifteen of any letter stay on one line of the narrowest card, with their punctuation" {
-  set_time_limit(240s)
+test "nor are two f's run together in a word on a card, or on the take-home page" {
+  set_time_limit(120s)
   tab = open_tab("/")
-  tab.resize(320, 740)
+  words: List<Text> = ["uffuffu", "fufufuf"]
+  plant(tab, Known { sight_words: words }, showing: :warm_up(words.map(text => Word.sight(text))))
   open_step(tab, "Read")
-  letters = "abcdefghijklmnopqrstuvwxyz"
-  for letter in (letters + letters.upper_ascii() + "ŴéßæŒЩжΩش").chars {
-    show_word(tab, "{letter}".repeat(15), false)
-    expect_whole_words(tab, ".stage")
-  }
-}
-
-test "a word of any length up to fifteen is whole in a sentence, a warm-up and the preview" {
-  set_time_limit(240s)
-  tab = open_tab("/")
-  for text in [
-    "mum",
-    "Mommom",
-    "Wwwwwwwwww",
-    "MAMMAMMAMMAMMAM",
-    "Mmmmm-Wwwww-Mm'mmm",
-    "No\u{308}e\u{308}mmmmm",
-  ] {
-    for (step, area, is_warm_up) in [
-      ("Read", ".stage", false), ("Read", ".stage", true), ("Sounds", ".sample", false),
-    ] {
-      show_word(tab, text, is_warm_up)
-      open_step(tab, step)
-      for width in [320, 600, 1000] {
-        tab.resize(width, 740)
-        expect_whole_words(tab, area)
-      }
-    }
+  on_card = tab.bounding_boxes(css(".stage .part"))
+  next(tab)
+  open_step(tab, "Take home")
+  for boxes in [on_card, tab.bounding_boxes(css(".words .part"))] {
+    expect boxes.size == 2 and (boxes[0].width - boxes[1].width).abs() < 0.1
   }
 }
