@@ -126,6 +126,7 @@ pub fn with_every_shape(saved: Str) -> Text {
   saved.replace(`},"progress"`, "," + shapes + `},"progress"`)
 }
 
+pub const row_title = "Change one sound at a time"
 pub const first_row = "tap → sap → sat → pat → at"
 pub const first_sounds = ["s as in sun", "a as in apple", "t as in tent", "p as in pig"]
 
@@ -135,6 +136,10 @@ pub fn joined(tab: BrowserTab, selector: Str) -> List<Text> {
 }
 
 pub fn row(tab: BrowserTab) -> Text { joined(tab, ".chain .link, .chain .arrow").join(" ") }
+
+pub fn has_no_row(tab: BrowserTab) -> Bool {
+  tab.is_visible("Print") and not tab.is_visible(row_title) and tab.count(css(".chain")) == 0
+}
 
 pub fn figures(tab: BrowserTab) -> List<Text> { tab.texts(css(".figures dd")) }
 

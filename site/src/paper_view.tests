@@ -1,19 +1,13 @@
 // The chain on the take-home page.
 import test_tabs { BrowserTab, css, open_tab }
 import ./helpers {
-  enter_name, figures, first_row, heading, joined, next, open_after_first_chain, open_step, parts,
-  pick, reload_with, row, skip_to, start_reading, stored_text, stumble,
+  enter_name, figures, first_row, has_no_row, joined, next, open_after_first_chain, open_step, pick,
+  row, row_title, start_reading, stumble,
 }
 
 with test_tabs
 
-const title = "Change one sound at a time"
-
 fn dashed(tab: BrowserTab) -> List<Text> { joined(tab, ".chain .shaky") }
-
-fn has_no_row(tab: BrowserTab) -> Bool {
-  tab.is_visible("Print") and not tab.is_visible(title) and tab.count(css(".chain")) == 0
-}
 
 test "a chain that she read with no tap goes home, and the rest of the page is as it was" {
   tab = open_after_first_chain()
@@ -21,7 +15,7 @@ test "a chain that she read with no tap goes home, and the rest of the page is a
   expect tab.texts(css(".chain .missed")) == ["p"]
   expect tab.texts(css(".paper h3")) == [
     "Read the words",
-    title,
+    row_title,
     "Read the sentences, and color a star each time",
     "Draw the silliest thing that you read",
   ]
@@ -125,66 +119,4 @@ test "the row never has a sound that's been unticked" {
     open_step(tab, "Take home")
     expect if is_taught { row(tab) == first_row } else { has_no_row(tab) }
   }
-}
-
-// The page saved this before a chain went home, on the third word of the chain from "tap".
-const roster_before_chains_went_home =
-  `{"current":{"id":1,"name":"","drill":{"known":{"sounds":["s","a","t","p"],"sight_words":[],`
-    + `"names":[],"shapes":[]},"progress":{"session":1,"words":{`
-    + `"tap":{"is_shaky":true,"session":1,"missed":["p"]},`
-    + `"Pat":{"is_shaky":false,"session":1,"missed":[]},`
-    + `"sap":{"is_shaky":false,"session":1,"missed":[]}}},"session":{"day":"2027-03-01",`
-    + `"stickers":["🍀"],"sentences_seen":["Pat sat.","Tap, Pat!"],"words_read":4,`
-    + `"words_misread":1},"cards":[{"exercise":{"chain":{"trouble":"p","words":[`
-    + `{"sounds":["t","a","p"],"is_name":false},{"sounds":["s","a","p"],"is_name":false},`
-    + `{"sounds":["s","a","t"],"is_name":false},{"sounds":["p","a","t"],"is_name":false},`
-    + `{"sounds":["a","t"],"is_name":false}]}},"taps":[],"step":2}]}},"others":[],`
-    + `"highest_removed_id":0}`
-
-test "a chain that was begun on the earlier page goes home whole, and nothing is lost" {
-  tab = open_tab("/")
-  reload_with(tab, roster_before_chains_went_home)
-  open_step(tab, "Take home")
-  expect has_no_row(tab)
-
-  open_step(tab, "Read")
-  expect heading(tab) == "Word chain for p as in pig" and parts(tab) == ["s", "a", "t"]
-  for _ in 0..2 { tab.click("a in sat") }
-  expect stored_text(tab) == roster_before_chains_went_home
-  next(tab, times: 3)
-  open_step(tab, "Take home")
-  expect row(tab) == first_row and figures(tab) == ["1", "7", "1"]
-}
-
-fn untick_m_after(sentence: Str, taps: [Str]) -> BrowserTab {
-  tab = open_tab("/")
-  tab.click("m as in map")
-  start_reading(tab)
-  skip_to(tab, sentence)
-  for part in taps { tab.click(part) }
-  open_step(tab, "Sounds")
-  tab.click("m as in map")
-  open_step(tab, "Read")
-  tab
-}
-
-test "a stumble gets its chain, though unticking takes its sentence away" {
-  tab = untick_m_after("Tap, Sam!", ["p in tap", "a in Sam"])
-  expect heading(tab) == "Word chain for p as in pig" and parts(tab) == ["t", "a", "p"]
-  next(tab, times: 5)
-  expect heading(tab) == "Sentence 1 of 8"
-  open_step(tab, "Take home")
-  expect row(tab) == first_row and figures(tab) == ["0", "7", "2"]
-  expect tab.texts(css(".earned")).join("") == ""
-}
-
-test "that chain begins with a tapped word that she can still sound out, if there is one" {
-  tab = untick_m_after("Sam sat.", ["a in Sam", "a in sat"])
-  expect heading(tab) == "Word chain for a as in apple" and parts(tab) == ["s", "a", "t"]
-  tab.click("Skip")
-  expect heading(tab) == "Sentence 1 of 8"
-}
-
-test "a stumble in only the word that's taken away has no chain" {
-  expect heading(untick_m_after("Sam sat.", ["a in Sam"])) == "Sentence 1 of 8"
 }

@@ -110,6 +110,39 @@ test "unticking a sound midway takes its words away, and Back can't bring them a
   expect parts(tab) == ["H", "o", "p", "P", "i", "p"] and tab.is_disabled("Back")
 }
 
+fn untick_m_after(sentence: Str, taps: [Str]) -> BrowserTab {
+  tab = open_tab("/")
+  tab.click("m as in map")
+  start_reading(tab)
+  skip_to(tab, sentence)
+  for part in taps { tab.click(part) }
+  open_step(tab, "Sounds")
+  tab.click("m as in map")
+  open_step(tab, "Read")
+  tab
+}
+
+test "a stumble gets its chain, though unticking takes its sentence away" {
+  tab = untick_m_after("Tap, Sam!", ["p in tap", "a in Sam"])
+  expect heading(tab) == "Word chain for p as in pig" and parts(tab) == ["t", "a", "p"]
+  next(tab, times: 5)
+  expect heading(tab) == "Sentence 1 of 8"
+  open_step(tab, "Take home")
+  expect row(tab) == first_row and figures(tab) == ["0", "7", "2"]
+  expect tab.texts(css(".earned")).join("") == ""
+}
+
+test "that chain begins with a tapped word that she can still sound out, if there is one" {
+  tab = untick_m_after("Sam sat.", ["a in Sam", "a in sat"])
+  expect heading(tab) == "Word chain for a as in apple" and parts(tab) == ["s", "a", "t"]
+  tab.click("Skip")
+  expect heading(tab) == "Sentence 1 of 8"
+}
+
+test "a stumble in only the word that's taken away has no chain" {
+  expect heading(untick_m_after("Sam sat.", ["a in Sam"])) == "Sentence 1 of 8"
+}
+
 test "a chain that had stopped goes on, once a newly ticked sound makes a word fit" {
   tab = open_shop_pip()
   tab.click("p in shop")

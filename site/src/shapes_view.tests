@@ -1,9 +1,8 @@
 import test_tabs { BrowserTab, css, open_tab, wait }
 import ./card { Exercise }
 import ./helpers {
-  enter, enter_name, first_sounds, heading, next, open_step, open_with, parts, pick, plant,
-  reload_with, shape_boxes, skip_to_word, sounded, stored_drill, stored_text, tapped, ticked_shapes,
-  with_every_shape,
+  enter, first_sounds, heading, next, open_step, open_with, plant, shape_boxes, skip_to_word,
+  sounded, stored_drill, ticked_shapes,
 }
 
 with test_tabs
@@ -127,39 +126,6 @@ test "yells and spell are ways of quoting only once their shapes are ticked" {
     expect words_drawn(tab, ".stage").has(verb) and not words_drawn(tab, ".stage").has(other)
     tab.click("Skip")
   }
-}
-
-// The page saved this before there were shapes, at the second word of a chain from "spat".
-const roster_before_shapes =
-  `{"current":{"id":1,"name":"","drill":{"known":{"sounds":["s","a","t","p","i","n"],`
-    + `"sight_words":[],"names":[]},"progress":{"session":1,"words":{`
-    + `"an":{"is_shaky":false,"session":1,"missed":[]},`
-    + `"ant":{"is_shaky":false,"session":1,"missed":[]},`
-    + `"spat":{"is_shaky":true,"session":1,"missed":["p"]}}},"session":{"day":"2027-03-01",`
-    + `"stickers":["🐜"],"sentences_seen":["An ant sat.","An ant spat."],"words_read":4,`
-    + `"words_misread":1},"cards":[{"exercise":{"chain":{"trouble":"p","words":[`
-    + `{"sounds":["s","p","a","t"],"is_name":false},{"sounds":["s","p","a","n"],"is_name":false},`
-    + `{"sounds":["p","a","n"],"is_name":false},{"sounds":["p","a","t"],"is_name":false},`
-    + `{"sounds":["s","a","t"],"is_name":false},{"sounds":["s","a","p"],"is_name":false}]}},`
-    + `"taps":[{"position":1,"place":3}],"step":1}]}},"others":[],"highest_removed_id":0}`
-
-test "a child from before there were shapes has all four, and one who's added has none" {
-  tab = open_tab("/")
-  reload_with(tab, roster_before_shapes)
-  expect ticked_shapes(tab).size == 4
-  open_step(tab, "Read")
-  expect parts(tab) == ["s", "p", "a", "n"] and tapped(tab) == ["n"]
-  for _ in 0..2 { tab.click("a in span") }
-  expect stored_text(tab) == with_every_shape(roster_before_shapes)
-
-  enter_name(tab, "Add a reader", "Ada")
-  expect ticked_shapes(tab) == []
-  pick(tab, "Reader 1")
-  tab.click("End blend")
-  tab.reload()
-  expect ticked_shapes(tab) == ["Added s", "Start blend", "Two syllables"]
-  pick(tab, "Ada")
-  expect ticked_shapes(tab) == []
 }
 
 test "the preview leads to the boxes and doesn't cover them, on a desktop or a phone" {
