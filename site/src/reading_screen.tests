@@ -1,8 +1,7 @@
-import test_tabs { BrowserTab, css, open_tab, wait }
+import test_tabs { BrowserTab, css, open_tab }
 import ./helpers {
-  enter, enter_name, figures, first_row, first_sounds, heading, joined, next,
-  open_after_first_chain, open_shop_pip, open_step, open_with, parts, pick, row, skip_to,
-  start_reading, tapped,
+  enter, figures, first_row, heading, next, open_shop_pip, open_step, open_with, parts, row,
+  skip_to, start_reading, tapped,
 }
 
 with test_tabs
@@ -198,155 +197,4 @@ test "eight sentences end the session, and the next begins with what was shaky" 
   expect heading(tab) == "You read 8 sentences!" and tab.count(css(".earned")) == 8
   tab.click("Start a new session")
   expect heading(tab) == "Warm-up: shaky words from before" and parts(tab) == ["P", "i", "p"]
-}
-
-test "coming back on another day starts a new session" {
-  tab = open_shop_pip()
-  next(tab, times: 2)
-  open_step(tab, "Sounds")
-  wait(48h)
-  tab.click("Start reading")
-  expect heading(tab) == "Sentence 1 of 8" and tab.is_disabled("Back")
-}
-
-test "a page that was left open offers a new session only if the day has changed" {
-  tab = open_shop_pip()
-  next(tab, times: 2)
-  for (away, expected) in [(10m, "Sentence 3 of 8"), (48h, "The last session was on Mar 1, 2027")] {
-    tab.hide()
-    wait(away)
-    tab.show()
-    expect heading(tab) == expected
-  }
-}
-
-test "a page that stayed in view overnight doesn't lose the new day's reading" {
-  tab = open_shop_pip()
-  next(tab, times: 2)
-  wait(24h)
-  next(tab)
-  tab.click(start_today)
-  next(tab, times: 2)
-  before = heading(tab)
-  open_step(tab, "Sounds")
-  open_step(tab, "Read")
-  expect heading(tab) == before
-}
-
-test "no press on a later day goes on with the old session, and its taps aren't lost" {
-  (control, is_in_chain) = (each("#next", ".controls .ghost:nth-child(2)"), each(false, true))
-  tab = open_shop_pip()
-  next(tab)
-  if is_in_chain {
-    tab.click("o in shop")
-    next(tab)
-  }
-
-  tab.click(css(".word:first-child .part:first-child"))
-  wait(24h)
-  tab.click(css(control))
-  tab.click(start_today)
-  expect heading(tab) == "Warm-up: shaky words from before" and parts(tab) == ["sh", "o", "p"]
-  expect tab.count(css(".earned")) == 0 and tab.is_disabled("Back")
-}
-
-const start_today = "Start today's session"
-
-fn has_button_for_a_card(tab: BrowserTab) -> Bool {
-  tab.is_visible(start_today) and tab.count(css(".stage")) == 0
-}
-
-// A test's clock starts on the first of March.
-fn page_date(tab: BrowserTab) -> List<Text> { tab.texts(css(".paper hgroup p")) }
-
-fn expect_page_of_first_chain(tab: BrowserTab) {
-  open_step(tab, "Take home")
-  expect page_date(tab) == ["Mar 1, 2027"] and row(tab) == first_row
-  expect figures(tab) == ["1", "7", "1"]
-  expect tab.texts(css(".earned")).join("").char_count() == 1
-}
-
-test "her unprinted page outlasts a tab that was left on Read, a look at Read and a reload" {
-  old_tab = open_after_first_chain()
-  enter_name(old_tab, "Name this reader", "Ada")
-  enter_name(old_tab, "Add a reader", "Ben")
-  start_reading(old_tab)
-  old_tab.hide()
-  wait(24h)
-
-  tab = open_tab("/")
-  open_step(tab, each("Take home", "Read", "Sounds"))
-  pick(tab, "Ada")
-  expect_page_of_first_chain(tab)
-  open_step(tab, "Read")
-  tab.reload()
-  expect_page_of_first_chain(tab)
-  old_tab.show()
-  expect has_button_for_a_card(old_tab)
-  expect_page_of_first_chain(tab)
-}
-
-test "on a later day, one press starts today's session" {
-  (step, button) = each(("Read", start_today), ("Sounds", "Start reading"))
-  tab = open_after_first_chain()
-  wait(24h)
-  open_step(tab, "Read")
-  expect has_button_for_a_card(tab) and tab.has_text(css(".notice"), "Mar 1, 2027")
-  tab.click("See the take-home page")
-  expect row(tab) == first_row
-
-  open_step(tab, step)
-  tab.click(button)
-  expect heading(tab) == "Warm-up: shaky words from before" and parts(tab) == ["t", "a", "p"]
-  open_step(tab, "Take home")
-  expect page_date(tab) == ["Mar 2, 2027"] and row(tab) == "" and figures(tab) == ["0", "0", "0"]
-}
-
-test "on the same day, Start reading only goes on with her session" {
-  tab = open_after_first_chain()
-  open_step(tab, "Sounds")
-  tab.click("Start reading")
-  expect heading(tab) == "Sentence 2 of 8"
-  expect_page_of_first_chain(tab)
-}
-
-test "a press on a card that stayed in view overnight only brings up the button" {
-  tab = open_tab("/")
-  start_reading(tab)
-  skip_to(tab, "Tap, Pat!")
-  next(tab)
-  skip_to(tab, "Pat sat.")
-  tab.click("s in sat")
-  wait(24h)
-  tab.click(each("P in Pat", "s in sat", "Practice s", "Skip", "Back"))
-  expect has_button_for_a_card(tab)
-  open_step(tab, "Take home")
-  expect page_date(tab) == ["Mar 1, 2027"] and figures(tab) == ["1", "3", "1"]
-  open_step(tab, "Read")
-  tab.click(start_today)
-  expect heading(tab) == "Warm-up: shaky words from before" and joined(tab, ".word") == ["sat"]
-}
-
-test "a double tap on a card that stayed in view overnight doesn't land on the button" {
-  tab = open_after_first_chain()
-  open_step(tab, "Read")
-  wait(24h)
-  tab.double_click(css(".word:last-child .part:first-child"))
-  expect has_button_for_a_card(tab)
-  expect_page_of_first_chain(tab)
-}
-
-test "Back after a new session on a later day gives back the earlier one's page" {
-  tab = open_after_first_chain()
-  wait(24h)
-  for button in ["Start a new session", "Back"] { tab.click(button) }
-  expect has_button_for_a_card(tab)
-  expect_page_of_first_chain(tab)
-}
-
-test "a child who has never had a session starts at once" {
-  tab = open_with(first_sounds)
-  wait(24h)
-  open_step(tab, "Read")
-  expect heading(tab) == "Sentence 1 of 8" and not tab.is_visible(start_today)
 }

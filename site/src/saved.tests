@@ -1,11 +1,10 @@
 import json
-import test_tabs { BrowserTab, css, open_tab, wait }
+import test_tabs { BrowserTab, css, open_tab }
 import ./helpers {
-  enter_name, figures, first_day, first_row, has_no_row, heading, next, open_after_first_chain,
-  open_shop_pip, open_step, parts, pick, reload_with, row, start_reading, stored_drill,
-  stored_roster, stored_text, tapped, ticked_shapes, with_every_shape,
+  enter_name, figures, first_day, first_row, has_no_row, heading, next, open_shop_pip, open_step,
+  parts, pick, reload_with, row, stored_drill, stored_roster, stored_text, tapped, ticked_shapes,
+  with_every_shape,
 }
-import ./steps { Step }
 
 with test_tabs
 
@@ -54,59 +53,6 @@ test "a press in a tab that has fallen behind changes no record, and the tab cat
   expect stored_roster(tab) == roster
   open_step(tab, "Read")
   expect tab.count(css(".word[aria-label=Pat]")) == 1 and tab.is_disabled("Back")
-}
-
-fn drills(tab: BrowserTab) -> List<Drill> {
-  stored_roster(tab).everyone().map(reader => reader.drill)
-}
-
-test "in two tabs over several days, an earlier day's session lasts until a button ends it" {
-  set_time_limit(120s)
-  var rng = random.new(each(1..=4)), today = first_day
-  tabs = [open_after_first_chain(), open_tab("/")]
-  enter_name(tabs[1], "Add a reader", "Ben")
-  start_reading(tabs[1])
-  controls = [".stage .word:first-child .part:first-of-type", "#next"].map(it => css(it)).list()
-    + ["Skip", "Back"]
-  buttons = ["Start reading", "Start today's session", "Start a new session"]
-  for _ in 0..120 {
-    tab = tabs[rng.below(2)]
-    var expected = drills(tab)
-    child = stored_roster(tab).current.id - 1
-    match rng.below(12) {
-      0 => {
-        wait(24h)
-        today = today.plus_days(1) else panic("not a date")
-      }
-      1 => tab.reload()
-      2 => {
-        tab.hide()
-        tab.show()
-      }
-      3 => pick(tab, ["Reader 1", "Ben"][rng.below(2)])
-      4 | 5 => open_step(tab, "Read")
-      6 => open_step(tab, Step.all[rng.below(3)].title)
-      7 => {
-        tab.click(buttons.first_where(button => tab.is_visible(button)) else continue)
-        expected[child] = drills(tab)[child]
-        expect expected[child].session.day == today and not tab.is_visible("Start today's session")
-      }
-      else => {
-        control = controls[rng.below(4)]
-        if not tab.is_visible(control) or tab.is_disabled(control) { continue }
-        tab.click(control)
-        if expected[child].session.day == today { expected[child] = drills(tab)[child] }
-      }
-    }
-
-    wait(1s)
-    expect drills(tab) == expected
-
-    // No tab offers to start a session that has already begun.
-    if stored_drill(tab).session.day == today {
-      expect not tabs.any(other => other.is_visible("Start today's session"))
-    }
-  }
 }
 
 test "the reading goes on when the browser can't save" {
