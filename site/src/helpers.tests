@@ -141,6 +141,8 @@ pub fn has_no_row(tab: BrowserTab) -> Bool {
   tab.is_visible("Print") and not tab.is_visible(row_title) and tab.count(css(".chain")) == 0
 }
 
+pub fn listed_words(tab: BrowserTab) -> List<Text> { joined(tab, ".words li").sorted() }
+
 pub fn figures(tab: BrowserTab) -> List<Text> { tab.texts(css(".figures dd")) }
 
 pub fn start_reading(tab: BrowserTab) {
@@ -170,11 +172,18 @@ pub fn stumble(tab: BrowserTab, sentence: Str, part: Str) {
   next(tab)
 }
 
-pub fn open_after_first_chain() -> BrowserTab {
+// She's a new child with s, a, t and p, and has come to `sentence`.
+pub fn open_at(sentence: Str) -> BrowserTab {
   tab = open_tab("/")
   start_reading(tab)
-  stumble(tab, "Tap, Pat!", "p in tap")
-  next(tab, times: 5)
+  skip_to(tab, sentence)
+  tab
+}
+
+pub fn open_after_first_chain() -> BrowserTab {
+  tab = open_at("Tap, Pat!")
+  tab.click("p in tap")
+  next(tab, times: 6)  // That's the sentence, and then the five words of `first_row`.
   open_step(tab, "Take home")
   tab
 }

@@ -1,8 +1,8 @@
 // The chain on the take-home page.
 import test_tabs { BrowserTab, css, open_tab }
 import ./helpers {
-  enter_name, figures, first_row, has_no_row, joined, next, open_after_first_chain, open_step, pick,
-  row, row_title, start_reading, stumble,
+  enter_name, figures, first_row, has_no_row, joined, listed_words, next, open_after_first_chain,
+  open_step, pick, row, row_title, start_reading, stumble,
 }
 
 with test_tabs
@@ -19,7 +19,7 @@ test "a chain that she read with no tap goes home, and the rest of the page is a
     "Read the sentences, and color a star each time",
     "Draw the silliest thing that you read",
   ]
-  expect joined(tab, ".words li").sorted() == ["Pat", "at", "pat", "sap", "sat", "tap"]
+  expect listed_words(tab) == ["Pat", "at", "pat", "sap", "sat", "tap"]
   expect figures(tab) == ["1", "7", "1"]
   expect tab.texts(css(".mix")) == ["The page has 5 secure words and 1 shaky one."]
 }

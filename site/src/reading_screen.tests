@@ -1,7 +1,7 @@
 import test_tabs { BrowserTab, css, open_tab }
 import ./helpers {
-  enter, figures, first_row, heading, next, open_shop_pip, open_step, open_with, parts, row,
-  skip_to, start_reading, tapped,
+  enter, figures, first_row, heading, next, open_at, open_shop_pip, open_step, open_with, parts,
+  row, skip_to, start_reading, tapped,
 }
 
 with test_tabs
@@ -51,6 +51,19 @@ test "two stumbles lead to two chains" {
   expect heading(tab) == "Word chain for i as in insect" and parts(tab) == ["P", "i", "p"]
 }
 
+test "a third misread sound gets no chain, but is still marked as shaky" {
+  tab = open_at("Pat sat.")
+  for part in ["P in Pat", "s in sat", "t in sat"] { tab.click(part) }
+  tab.click("Practice p and s")
+  expect heading(tab) == "Word chain for p as in pig" and parts(tab) == ["P", "a", "t"]
+  tab.click("Skip")
+  expect heading(tab) == "Word chain for s as in sun" and parts(tab) == ["s", "a", "t"]
+  tab.click("Skip")
+  expect heading(tab) == "Sentence 2 of 8"
+  open_step(tab, "Sounds")
+  expect tab.texts(css(".tile:has(.shaky) .letters")) == ["s", "t", "p"]
+}
+
 test "a silent e and its vowel are tapped together" {
   tab = open_with(["j as in jet", "o_e as in bone", "k as in key", "a_e as in cake"])
   tab.click("Start reading")
@@ -87,6 +100,21 @@ test "Back returns to the card with its taps, and takes back its sticker" {
   expect heading(tab) == "Sentence 1 of 8"
     and tapped(tab) == ["o"]
     and tab.count(css(".earned")) == 0
+}
+
+test "Back drops the card that it leaves, with its taps" {
+  tab = open_at("Tap, Pat!")
+  next(tab)
+  skip_to(tab, "Pat sat.")
+  tab.click("s in sat")
+  open_step(tab, "Take home")
+  expect figures(tab) == ["1", "3", "1"]
+  open_step(tab, "Read")
+  tab.click("Back")
+  next(tab)
+  expect heading(tab) == "Sentence 2 of 8" and tapped(tab) == []
+  open_step(tab, "Take home")
+  expect figures(tab) == ["1", "2", "0"]
 }
 
 test "Skip leaves a whole chain, and earns nothing for a sentence" {

@@ -3,9 +3,9 @@ import random
 import test_tabs { BrowserTab, css, open_tab, wait }
 import ./drill { Drill }
 import ./helpers {
-  enter_name, figures, first_day, first_row, first_sounds, heading, joined, next,
-  open_after_first_chain, open_shop_pip, open_step, open_with, parts, pick, row, skip_to,
-  start_reading, stored_drill, stored_roster,
+  enter_name, figures, first_day, first_row, first_sounds, has_no_row, heading, joined,
+  listed_words, next, open_after_first_chain, open_at, open_shop_pip, open_step, open_with, parts,
+  pick, row, skip_to, start_reading, stored_drill, stored_roster,
 }
 import ./steps { Step }
 
@@ -20,11 +20,12 @@ fn has_button_for_a_card(tab: BrowserTab) -> Bool {
 // A test's clock starts on the first of March.
 fn page_date(tab: BrowserTab) -> List<Text> { tab.texts(css(".paper hgroup p")) }
 
+fn sticker_count(tab: BrowserTab) -> Int { tab.texts(css(".earned")).join("").char_count() }
+
 fn expect_page_of_first_chain(tab: BrowserTab) {
   open_step(tab, "Take home")
   expect page_date(tab) == ["Mar 1, 2027"] and row(tab) == first_row
-  expect figures(tab) == ["1", "7", "1"]
-  expect tab.texts(css(".earned")).join("").char_count() == 1
+  expect figures(tab) == ["1", "7", "1"] and sticker_count(tab) == 1
 }
 
 test "a child who has never had a session starts at once" {
@@ -40,6 +41,17 @@ test "on the same day, Start reading only goes on with her session" {
   tab.click("Start reading")
   expect heading(tab) == "Sentence 2 of 8"
   expect_page_of_first_chain(tab)
+}
+
+test "a new session at the same sitting makes a word secure that she missed minutes ago" {
+  tab = open_after_first_chain()
+  tab.click("Start a new session")
+  expect heading(tab) == "Warm-up: shaky words from before" and joined(tab, ".word") == ["tap"]
+  next(tab)
+  open_step(tab, "Take home")
+  expect listed_words(tab) == ["Pat", "at", "pat", "sap", "sat", "tap"]
+  expect tab.count(css(".paper .shaky")) == 0 and tab.count(css(".to-watch")) == 0
+  expect has_no_row(tab) and figures(tab) == ["0", "1", "0"]
 }
 
 test "on a later day, one press starts today's session" {
@@ -78,6 +90,42 @@ test "a page that was left open offers a new session only if the day has changed
   }
 }
 
+test "a finished session keeps its page on the next day, and the one after it begins afresh" {
+  tab = open_at("Pat sat.")
+  next(tab, times: 8)
+  expect heading(tab) == "You read 8 sentences!"
+  wait(24h)
+  tab.reload()
+  expect has_button_for_a_card(tab) and not tab.is_visible("You read 8 sentences!")
+  open_step(tab, "Take home")
+  expect page_date(tab) == ["Mar 1, 2027"] and figures(tab) == ["8", "16", "0"]
+  expect sticker_count(tab) == 8
+  open_step(tab, "Read")
+  tab.click(start_today)
+  expect heading(tab) == "Sentence 1 of 8" and tab.is_disabled("Back")
+}
+
+test "unticking on a later day doesn't end her session, and its chain doesn't follow into the next" {
+  tab = open_with(["m as in map"])
+  start_reading(tab)
+  skip_to(tab, "Pat sat.")
+  next(tab)
+  skip_to(tab, "Tap, Sam!")
+  tab.click("p in tap")
+  wait(24h)
+  open_step(tab, "Sounds")
+  tab.click("m as in map")
+  open_step(tab, "Read")
+  expect has_button_for_a_card(tab)
+  open_step(tab, "Take home")
+  expect page_date(tab) == ["Mar 1, 2027"] and figures(tab) == ["1", "3", "1"]
+  open_step(tab, "Read")
+  tab.click(start_today)
+  expect heading(tab) == "Warm-up: shaky words from before" and joined(tab, ".word") == ["tap"]
+  next(tab)
+  expect heading(tab) == "Sentence 1 of 8"
+}
+
 test "her unprinted page outlasts a tab that was left on Read, a look at Read and a reload" {
   old_tab = open_after_first_chain()
   enter_name(old_tab, "Name this reader", "Ada")
@@ -100,9 +148,7 @@ test "her unprinted page outlasts a tab that was left on Read, a look at Read an
 
 test "a press on a card that stayed in view overnight only brings up the button" {
   is_in_chain = each(false, true)
-  tab = open_tab("/")
-  start_reading(tab)
-  skip_to(tab, "Tap, Pat!")
+  tab = open_at("Tap, Pat!")
   next(tab)
   skip_to(tab, "Pat sat.")
   tab.click("s in sat")

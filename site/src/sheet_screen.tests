@@ -1,5 +1,8 @@
 import test_tabs { BrowserTab, css, wait }
-import ./helpers { figures, heading, next, open_shop_pip, open_step, open_with_every_shape }
+import ./helpers {
+  enter, figures, has_no_row, heading, next, open_after_first_chain, open_shop_pip, open_step,
+  open_with_every_shape,
+}
 
 with test_tabs
 
@@ -113,6 +116,18 @@ test "the sounds to watch are those of the shaky words that made it onto the pag
 
   // Only "ship" and "pip" are still secure, which is too few to carry a shaky word.
   expect words_on_page(tab) == ["p i p", "sh i p"] and tab.count(css(".to-watch")) == 0
+}
+
+test "a sound that's been unticked is still to be watched, if its word goes home by sight" {
+  tab = open_after_first_chain()
+  open_step(tab, "Sounds")
+  enter(tab, "Other sight words", "tap pat sap")
+  tab.click("p as in pig")
+  open_step(tab, "Take home")
+  expect words_on_page(tab) == ["a t", "pat", "s a t", "sap", "tap"]
+  expect tab.texts(css(".words [data-shape=whole_word]")).sorted() == ["pat", "sap", "tap"]
+  expect tab.texts(css(".paper .shaky")) == ["tap"] and tab.count(css(".missed")) == 0
+  expect has_no_row(tab) and tab.texts(css(".to-watch")) == ["Sounds to watch: p as in pig"]
 }
 
 test "the page has the session's date, even when it's printed on a later day" {

@@ -1,5 +1,8 @@
 import test_tabs { BrowserTab, css, open_tab }
-import ./helpers { enter, next, open_step, open_with_every_shape, parts, plant, skip_to_word }
+import ./helpers {
+  enter, first_sounds, next, open_step, open_with, open_with_every_shape, parts, plant, skip_to,
+  skip_to_word,
+}
 
 with test_tabs
 
@@ -137,8 +140,31 @@ test "the notice asks for a name too, if her sentences have nobody to quote" {
   expect notice(tab) == []
 }
 
-fn other_words(tab: BrowserTab) -> List<Text> {
-  tab.texts(css(".word-list:last-child .chip")).map(chip => Text(chip.cut(' ').0))
+fn chips_in(tab: BrowserTab, list: Str) -> List<Text> {
+  tab.texts(css("{list} .chip")).map(chip => Text(chip.cut(' ').0))
+}
+
+fn names(tab: BrowserTab) -> List<Text> { chips_in(tab, ".word-list:first-child") }
+
+fn other_words(tab: BrowserTab) -> List<Text> { chips_in(tab, ".word-list:last-child") }
+
+test "a space or a period parts two names, a hyphen doesn't, and a digit is dropped" {
+  tab = open_with(first_sounds)
+  enter(tab, "Names", "Mary Jane, A.J., Mary-Jane")
+  enter(tab, "Other sight words", "2nd")
+  expect names(tab) == ["Mary", "Jane", "A", "J", "Mary-Jane"] and other_words(tab) == ["nd"]
+}
+
+test "a typed dad is read whole, while the bank's Dad is sounded out" {
+  set_time_limit(120s)
+  tab = open_with(first_sounds)
+  for box in ["d as in dog", "said"] { tab.click(box) }
+  enter(tab, "Other sight words", "dad")
+  skip_to(tab, "Dad sat.")
+  expect parts(tab) == ["D", "a", "d", "s", "a", "t"]
+  skip_to(tab, "“Dad!” said Pat.")
+  expect parts(tab) == ["Dad", "said", "P", "a", "t"]
+  expect tab.texts(css(".stage [data-shape=whole_word]")) == ["Dad", "said"]
 }
 
 test "a typed word keeps its capitals, unless the page has it in small letters" {
@@ -167,7 +193,7 @@ test "pasted words that have joined letters are as if they had been typed" {
 
   enter(tab, "Other sight words", "first")
   expect other_words(tab) == ["first", "fly", "off", "fin"]
-  expect tab.texts(css(".word-list:first-child .chip")) == ["Sofia ×"]
+  expect names(tab) == ["Sofia"]
   for (word, drawn) in [("first", "First"), ("fly", "Fly"), ("off", "Off")] {
     expect comes_to_quotation(tab, word)
     expect tab.texts(css(".stage [aria-label={word}]")) == ["“ {drawn} !”"]
