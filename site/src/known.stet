@@ -1,10 +1,11 @@
 // What a child has been taught, and the one rule for whether she may be shown a word.
 import json { Json }
 import unicode
-import ./bank
+import ./common_words { common_sight_words }
 import ./shapes { WordShape, has_shape }
 import ./sounds { Sound }
-import ./word { Spelling, Word, capitalized }
+import ./typing { typed_names, typed_sight_words }
+import ./word { Spelling, Word }
 
 // The child's list of sight words is in two parts, since only a name can be a sentence's subject.
 pub data Known {
@@ -97,58 +98,5 @@ pub fn Known.set_names(edit self, typed: [Text]) {
   claim self == Known { ..old self, names: @names }
 
   @names.clear()
-  for text in words_in(typed.join(" ")) { @names.push_unique(capitalized(text)) }
-}
-
-// The sight words that are offered for ticking, with the most useful first.
-pub const common_sight_words: List<Text> = [
-  "the", "a", "I", "is", "and", "to", "my", "has", "see", "like", "said", "was", "look", "for",
-  "you", "we", "he", "she", "me", "go", "no", "of", "are", "they", "have", "with", "do", "what",
-  "where", "who", "here", "come", "there", "one", "two", "want", "put", "love", "into", "from",
-  "little", "funny", "blue", "yellow",
-]
-
-// Tidies what an adult typed or pasted, so that "Said, WAS, TV" gives "said", "was" and "TV".
-fn typed_sight_words(typed: Str) -> List<Text> { words_in(typed).map(text => as_spelled(text)) }
-
-// The page only knows better than the adult if it has the word. The bank has each that has a box.
-fn as_spelled(typed: Text) -> Text {
-  small = unicode.lower(typed)
-  if small == "i" or small.starts_with("i'") { return capitalized(small) }
-  if bank.has(small) { small } else { typed }
-}
-
-const joiners = ascii_set("'-")
-
-// A word is a run of letters, which may have an apostrophe or a hyphen inside it.
-fn words_in(typed: Str) -> List<Text> {
-  var spaced = "", is_letter = false
-  for character in with_letters_apart(typed).replace("’", "'").replace("‘", "'").chars {
-    if character is '\u{ad}' | '\u{2060}' { continue }  // These only say where a line may break.
-    is_letter = unicode.is_letter(character) or (is_letter and adds_to_a_letter(character))
-    spaced.push_char(if is_letter or character is '\'' | '-' { character } else { ' ' })
-  }
-
-  var words = List<Text>()
-  for run in spaced.words() {
-    word = run.trim_chars(joiners)
-    if not word.is_empty() { words.push(word) }
-  }
-
-  words
-}
-
-// Text from a PDF may have ff, fi, fl, ffi, ffl or st as one character.
-pub fn with_letters_apart(text: Str) -> Text {
-  var apart = ""
-  for letter in text.chars {
-    apart += if letter is '\u{fb00}'..='\u{fb06}' { unicode.nfkc("{letter}") } else { "{letter}" }
-  }
-
-  apart
-}
-
-// An accent or a vowel sign may be a character of its own, and some scripts have invisible joiners.
-fn adds_to_a_letter(character: Char) -> Bool {
-  unicode.mark_category(character) is not none or character is '\u{200c}' | '\u{200d}'
+  for name in typed_names(typed.join(" ")) { @names.push_unique(name) }
 }

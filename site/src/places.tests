@@ -1,4 +1,4 @@
-import ./known { common_sight_words }
+import ./common_words { common_sight_words }
 import ./sounds { Group, Sound }
 import ./vocabulary { Vocabulary }
 

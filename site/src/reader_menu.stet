@@ -3,9 +3,9 @@ import icons { Icon }
 import unicode
 import widgets/dialog
 import widgets/menus
-import ./known { with_letters_apart }
 import ./saved
 import ./steps
+import ./typing { with_letters_apart }
 
 type Naming = new_reader | rename(id: Int, name: Text)
 

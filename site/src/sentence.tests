@@ -1,4 +1,5 @@
-import ./known { Known, common_sight_words }
+import ./common_words { common_sight_words }
+import ./known { Known }
 import ./shapes { WordShape }
 import ./sounds { Sound }
 

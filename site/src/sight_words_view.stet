@@ -1,8 +1,10 @@
 // The child's list of sight words.
 import locale
 import widgets/combobox { MultiSelect, Option }
-import ./known { Known, common_sight_words, with_letters_apart }
+import ./common_words { common_sight_words }
+import ./known { Known }
 import ./saved
+import ./typing { with_letters_apart }
 import ./vocabulary { Vocabulary }
 
 pub view SightWords() {

@@ -1,4 +1,4 @@
-import ./known { common_sight_words }
+import ./common_words { common_sight_words }
 import ./shapes { WordShape }
 import ./sounds { Group, Sound }
 

@@ -5,9 +5,10 @@ import test_tabs { BrowserTab, css, open_tab }
 import ./bank
 import ./card { Exercise }
 import ./chain { Chain }
+import ./common_words { common_sight_words }
 import ./drill { Session }
 import ./helpers { chain_of, enter, first_day, next, open_step, parts, plant, start_reading }
-import ./known { Known, common_sight_words }
+import ./known { Known }
 import ./progress { Progress }
 import ./sentence { Sentence }
 import ./sounds { Sound }
