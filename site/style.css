@@ -5,7 +5,7 @@
 :root {
   --radius: 0.75rem;
   --font-size: 1rem;
-  /* These come first because their a and g have the shapes that children are taught to write. */
+  /* These come first because their a and g are those that children are taught to write. */
   --font-reading: Andika, "Sassoon Primary", "Chalkboard SE", "Comic Neue", "Comic Sans MS",
     "Century Gothic", "DejaVu Sans", sans-serif;
   --font-heading: ui-rounded, "Arial Rounded MT Bold", var(--font-sans);

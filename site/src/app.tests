@@ -8,8 +8,8 @@ with test_tabs
 const taught_letters = ["s", "a", "t", "p", "i", "n", "m", "d", "g", "o", "c", "k", "sh", "ch"]
 
 fn expect_only_taught_parts(tab: BrowserTab) {
-  expect tab.texts(css("[data-shape=whole_word]")).all(text => text.lower_ascii() == "the")
-  sounded = tab.texts(css(".part:not([data-shape=whole_word])"))
+  expect tab.texts(css("[data-mark=whole_word]")).all(text => text.lower_ascii() == "the")
+  sounded = tab.texts(css(".part:not([data-mark=whole_word])"))
   expect not sounded.is_empty() and sounded.all(text => taught_letters.has(text.lower_ascii()))
 }
 
@@ -27,7 +27,7 @@ test "through a session full of stumbles, every part is taught and every link is
   }
 
   tab.click("Start reading")
-  var previous = List<Text>(), links = 0
+  var previous = List<Text>(), changes = 0
   while not tab.is_visible("Make the take-home page") {
     expect_only_taught_parts(tab)
     if heading(tab).starts_with("Sentence") {
@@ -36,7 +36,7 @@ test "through a session full of stumbles, every part is taught and every link is
     } else {
       if not previous.is_empty() {
         expect distance(previous, parts(tab)) == 1
-        links += 1
+        changes += 1
       }
 
       is_cut_short = tab.count(css(".links li")) < 6 and tab.texts(css("#next")) == ["Next"]
@@ -47,7 +47,7 @@ test "through a session full of stumbles, every part is taught and every link is
     next(tab)
   }
 
-  expect links >= 24
+  expect changes >= 24
   tab.click("Make the take-home page")
   expect_only_taught_parts(tab)
 }

@@ -14,7 +14,7 @@ import ./word_view { MarkedWord }
 const list_columns = 4
 
 pub view Paper(name: Str, ended: Drill, chosen: Sheet) {
-  links = ended.chain_for_home()
+  chain_words = ended.chain_for_home()
   title = if name.is_empty() { "My reading page" } else { "{name}’s reading page" }
   list_width = widths.in_columns(chosen.words.map(word => Token { word }), list_columns)
 
@@ -34,7 +34,9 @@ pub view Paper(name: Str, ended: Drill, chosen: Sheet) {
         </li>
       }
     </ul>
-    if not links.is_empty() { <ChainRow links={links} progress={ended.progress}/> }
+    if not chain_words.is_empty() {
+      <ChainRow words={chain_words} progress={ended.progress}/>
+    }
     if not chosen.sentences.is_empty() { <Sentences lines={chosen.sentences}/> }
     <h3>"Draw the silliest thing that you read"</h3>
     <div class="drawing"></div>
@@ -50,10 +52,10 @@ fn missed_on_page(ended: Drill, chosen: Sheet) -> List<Sound> {
   Sound.all.filter(sound => missed.has(sound))
 }
 
-view ChainRow(links: [Spelling], progress: Progress) {
+view ChainRow(words: [Spelling], progress: Progress) {
   <h3>"Change one sound at a time"</h3>
   <ol class="chain">
-    for i, spelling in links key i {
+    for i, spelling in words key i {
       word = Word.sounded(spelling)
       <li>
         if i > 0 { <span class="arrow" aria-hidden="true">"→"</span> }

@@ -1,5 +1,5 @@
-// The shapes that a sentence can have. In a pattern, <act> stands for any word with that Role,
-// <who> for one of that Phrase's forms, and anything else for itself.
+// The patterns that a sentence can follow. In each, <act> stands for any word with that Role, <who>
+// for one of that Phrase's forms, and anything else for itself.
 import random { Rng }
 import ./bank { Entry, Role }
 import ./word { Word }

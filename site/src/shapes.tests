@@ -38,10 +38,10 @@ test "a box's examples have its shape and no other" {
 
 // This goes by the parts that are drawn, and writes a word such as "hamsters" as CVCCCVs.
 fn outline(word: Word) -> Text {
-  parts = word.parts().map(part => (part.letters.lower_ascii(), part.shape))
+  parts = word.parts().map(part => (part.letters.lower_ascii(), part.mark))
   var written = ""
-  for i, (letters, drawn_as) in parts {
-    if drawn_as == :silent_e { continue }
+  for i, (letters, mark) in parts {
+    if mark == :silent_e { continue }
     is_added = i > 0
       and i == parts.size - 1
       and letters == "s"

@@ -71,7 +71,7 @@ test "a name with an unticked shape is read whole, until the shape is ticked" {
   tab = open_with([first_six])
   enter(tab, "Names", "Stan")
   skip_to_word(tab, "Stan")
-  expect tab.texts(css(".stage [data-shape=whole_word]")) == ["Stan"]
+  expect tab.texts(css(".stage [data-mark=whole_word]")) == ["Stan"]
   tab.click("sight word Stan")
   next(tab)
   expect heading(tab) == "Sentence 2 of 8"
@@ -80,7 +80,7 @@ test "a name with an unticked shape is read whole, until the shape is ticked" {
   tab.click("Start blend")
   skip_to_word(tab, "Stan")
   expect tab.texts(css(".stage [aria-label=Stan] .part")) == ["S", "t", "a", "n"]
-  expect tab.count(css("[data-shape=whole_word]")) == 0
+  expect tab.count(css("[data-mark=whole_word]")) == 0
 }
 
 test "unticking a shape midway takes its words off the card, the warm-up and the take-home page" {

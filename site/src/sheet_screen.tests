@@ -125,7 +125,7 @@ test "a sound that's been unticked is still to be watched, if its word goes home
   tab.click("p as in pig")
   open_step(tab, "Take home")
   expect words_on_page(tab) == ["a t", "pat", "s a t", "sap", "tap"]
-  expect tab.texts(css(".words [data-shape=whole_word]")).sorted() == ["pat", "sap", "tap"]
+  expect tab.texts(css(".words [data-mark=whole_word]")).sorted() == ["pat", "sap", "tap"]
   expect tab.texts(css(".paper .shaky")) == ["tap"] and tab.count(css(".missed")) == 0
   expect has_no_row(tab) and tab.texts(css(".to-watch")) == ["Sounds to watch: p as in pig"]
 }

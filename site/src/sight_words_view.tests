@@ -85,7 +85,7 @@ test "a sight word that no sentence has a place for is quoted whole, with a hear
   tab = open_with_first_six(boxes.words().list().map(box => Text(box)), typed)
   for word in words.words() {
     expect comes_to_quotation(tab, word)
-    expect tab.texts(css(".stage [data-shape=whole_word]"))[0].lower_ascii() == word
+    expect tab.texts(css(".stage [data-mark=whole_word]"))[0].lower_ascii() == word
   }
 }
 
@@ -96,7 +96,7 @@ test "a word that's only for chains is quoted in its sounds, once it's on her li
   enter(tab, "Other sight words", "down")
   expect comes_to_quotation(tab, "down")
   expect tab.texts(css(".stage [aria-label=down] .part")) == ["D", "ow", "n"]
-  expect tab.count(css(".stage [data-shape=whole_word]")) == 0
+  expect tab.count(css(".stage [data-mark=whole_word]")) == 0
 }
 
 fn notice(tab: BrowserTab) -> List<Text> { tab.texts(css(".waiting")) }
@@ -107,7 +107,7 @@ test "a word that can't be quoted yet is named as waiting, until said is ticked"
   expect notice(tab) == ["“down” is waiting for a sentence. Ticking “said” lets it in."]
   open_step(tab, "Read")
   for _ in 0..40 {
-    expect tab.count(css(".stage .word")) >= 2 and tab.count(css("[data-shape=whole_word]")) == 0
+    expect tab.count(css(".stage .word")) >= 2 and tab.count(css("[data-mark=whole_word]")) == 0
     tab.click("Skip")
   }
 
@@ -164,7 +164,7 @@ test "a typed dad is read whole, while the bank's Dad is sounded out" {
   expect parts(tab) == ["D", "a", "d", "s", "a", "t"]
   skip_to(tab, "“Dad!” said Pat.")
   expect parts(tab) == ["Dad", "said", "P", "a", "t"]
-  expect tab.texts(css(".stage [data-shape=whole_word]")) == ["Dad", "said"]
+  expect tab.texts(css(".stage [data-mark=whole_word]")) == ["Dad", "said"]
 }
 
 test "a typed word keeps its capitals, unless the page has it in small letters" {

@@ -122,7 +122,7 @@ test "long sight words and a long name are whole on their cards, and on the take
   }
 
   open_step(tab, "Take home")
-  expect tab.count(css(".words [data-shape=whole_word]")) == 12
+  expect tab.count(css(".words [data-mark=whole_word]")) == 12
   for _ in 0..8 {
     expect_whole_page(tab)
     tab.click("Shuffle the page")
@@ -246,8 +246,8 @@ test "a crowded page still fits one sheet with a long chain, which takes one lin
   for _ in 0..10 {
     tab.set_printing(true)
     tallest = max(tallest, tab.bounding_box(css(".sentences")).height)
-    links = tab.bounding_boxes(css(".chain .link"))
-    expect links.size == 6 and links.all(box => box.y == links[0].y)
+    boxes = tab.bounding_boxes(css(".chain .link"))
+    expect boxes.size == 6 and boxes.all(box => box.y == boxes[0].y)
     expect tab.bounding_box(css(".page")).height <= 950.0
     tab.set_printing(false)
     tab.click("Shuffle the page")
@@ -261,10 +261,10 @@ test "on a phone the chain wraps between its words, and none is cut off" {
   tab = open_crowded_page("Ada", clean_chain: each(long_chain(), widest_chain()))
   for width in [390, 320] {
     tab.resize(width, 740)
-    (frame, links) = (tab.bounding_box(css(".chain")), tab.bounding_boxes(css(".chain .link")))
-    expect links.size == 6 and links[5].y >= links[0].y + links[0].height
-    expect links.all(box => box.x >= frame.x and box.x + box.width <= frame.x + frame.width)
-    expect links.all(box => (box.height - links[0].height).abs() < 1.0)
+    (frame, boxes) = (tab.bounding_box(css(".chain")), tab.bounding_boxes(css(".chain .link")))
+    expect boxes.size == 6 and boxes[5].y >= boxes[0].y + boxes[0].height
+    expect boxes.all(box => box.x >= frame.x and box.x + box.width <= frame.x + frame.width)
+    expect boxes.all(box => (box.height - boxes[0].height).abs() < 1.0)
     expect not tab.overflows_horizontally(css("html, .paper, .chain .link, .chain .word"))
   }
 }

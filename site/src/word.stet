@@ -15,10 +15,10 @@ pub Word is Json
 
 // What's drawn under a part. A silent e is joined to its vowel by a line that runs under the
 // letters between them.
-pub type Shape = letter | team | vowel_before_e | silent_e | whole_word
+pub type Mark = letter | team | vowel_before_e | silent_e | whole_word
 
 // `place` says which of the word's sounds this is. A silent e shares the place of its vowel.
-pub data Part { letters: Text, place: Int, shape: Shape }
+pub data Part { letters: Text, place: Int, mark: Mark }
 
 // Returns none if there are no sounds, or if they cut through a team, as s.h.i.p does.
 pub fn Spelling.of(sounds: [Sound], is_name: Bool = false) -> Spelling? {
@@ -66,12 +66,12 @@ pub fn Word.parts(self, is_capital: Bool = false) -> List<Part> {
   }
 
   claim if self is :sight(text) {
-    is_same_but_for_capital(result, [Part { letters: text, place: 0, shape: :whole_word }])
+    is_same_but_for_capital(result, [Part { letters: text, place: 0, mark: :whole_word }])
   }
 
   var parts = match self {
     :sounded(spelling) => written_parts(spelling.sounds)
-    :sight(text) => [Part { letters: text, place: 0, shape: :whole_word }]
+    :sight(text) => [Part { letters: text, place: 0, mark: :whole_word }]
   }
 
   is_name = self is :sounded(spelling) and spelling.is_name
@@ -85,7 +85,7 @@ pub fn Word.parts(self, is_capital: Bool = false) -> List<Part> {
 spec fn is_same_but_for_capital(drawn: [Part], plain: [Part]) -> Bool {
   drawn.size == plain.size and every i, part in drawn {
     part.place == plain[i].place
-      and part.shape == plain[i].shape
+      and part.mark == plain[i].mark
       and (part.letters == plain[i].letters
         or (i == 0 and part.letters == capitalized(plain[i].letters)))
   }
@@ -96,23 +96,23 @@ fn written_parts(sounds: [Sound]) -> List<Part> {
   claim every part in result { is_whole_sound(part, sounds) }
 
   // Every sound is there, once and in order.
-  claim result.filter(part => part.shape != :silent_e).map(part => part.place)
+  claim result.filter(part => part.mark != :silent_e).map(part => part.place)
     == range_list(0, sounds.size)
 
   // So is every silent e, just after the sound that follows its vowel.
-  claim result.filter(part => part.shape == :silent_e).map(part => part.place)
+  claim result.filter(part => part.mark == :silent_e).map(part => part.place)
     == range_list(0, sounds.size - 1).filter(place => sounds[place].has_silent_e())
   claim every i, part in result {
-    if part.shape == :silent_e {
+    if part.mark == :silent_e {
       part.letters == "e" and i >= 1 and result[i - 1].place == part.place + 1
     }
   }
 
   var parts = List<Part>()
   for place, sound in sounds {
-    parts.push(Part { letters: sound.letters, place, shape: shape_of(sound) })
+    parts.push(Part { letters: sound.letters, place, mark: mark_of(sound) })
     if place > 0 and sounds[place - 1].has_silent_e() {
-      parts.push(Part { letters: "e", place: place - 1, shape: :silent_e })
+      parts.push(Part { letters: "e", place: place - 1, mark: :silent_e })
     }
   }
 
@@ -121,10 +121,10 @@ fn written_parts(sounds: [Sound]) -> List<Part> {
 
 spec fn is_whole_sound(part: Part, sounds: [Sound]) -> Bool {
   sound = sounds.get(part.place) else return false
-  if part.shape == :silent_e { sound.has_silent_e() } else { part.letters == sound.letters }
+  if part.mark == :silent_e { sound.has_silent_e() } else { part.letters == sound.letters }
 }
 
-fn shape_of(sound: Sound) -> Shape {
+fn mark_of(sound: Sound) -> Mark {
   if sound.has_silent_e() { :vowel_before_e } else if sound.is_team() { :team } else { :letter }
 }
 

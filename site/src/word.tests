@@ -8,7 +8,7 @@ test "a team is one part, even at the start of a sentence" {
   expect letters(sounded("sh.i.p")) == ["sh", "i", "p"]
   expect letters(sounded("sh.i.p"), is_capital: true) == ["Sh", "i", "p"]
   expect letters(sounded("Ch.a.d")) == ["Ch", "a", "d"]
-  expect sounded("n.igh.t").parts().map(part => part.shape) == [:letter, :team, :letter]
+  expect sounded("n.igh.t").parts().map(part => part.mark) == [:letter, :team, :letter]
 }
 
 test "a division that cuts through a team is refused" {

@@ -62,17 +62,17 @@ button.changed {
 }
 
 /* An adult may type a sight word of any length, and the type only shrinks so far. */
-.part[data-shape="whole_word"] {
+.part[data-mark="whole_word"] {
   flex-shrink: 1;
   white-space: normal;
   overflow-wrap: anywhere;
 }
 
-.part[data-shape="team"]::after {
+.part[data-mark="team"]::after {
   width: calc(100% - 0.24em);
 }
 
-.part[data-shape="whole_word"]::after {
+.part[data-mark="whole_word"]::after {
   content: "♥";
   inset: auto 0 0.2em;
   width: auto;
@@ -85,8 +85,8 @@ button.changed {
 }
 
 /* A vowel, the part after it and the silent e each draw a piece of one loop. */
-.part[data-shape="vowel_before_e"]::after,
-.part[data-shape="silent_e"]::after {
+.part[data-mark="vowel_before_e"]::after,
+.part[data-mark="silent_e"]::after {
   inset-block: auto 0;
   width: 50%;
   height: 0.27em;
@@ -94,19 +94,19 @@ button.changed {
   background: none;
 }
 
-.part[data-shape="vowel_before_e"]::after {
+.part[data-mark="vowel_before_e"]::after {
   margin-inline: auto 0;
   border-width: 0 0 var(--stroke) var(--stroke);
   border-radius: 0 0 0 0.27em;
 }
 
-.part[data-shape="silent_e"]::after {
+.part[data-mark="silent_e"]::after {
   margin-inline: 0 auto;
   border-width: 0 var(--stroke) var(--stroke) 0;
   border-radius: 0 0 0.27em;
 }
 
-.part[data-shape="vowel_before_e"] + .part::before {
+.part[data-mark="vowel_before_e"] + .part::before {
   content: "";
   position: absolute;
   inset: auto 0 0;

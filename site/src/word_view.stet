@@ -8,7 +8,7 @@ pub view MarkedWord(token: Token, missed: [Sound] = []) {
   <WordFrame token={token}>
     view part(part) {
       is_missed = token.word.sounds().get(part.place) is some(sound) and missed.has(sound)
-      <span class="part" class.missed={is_missed} data-shape={part.shape.name}>{part.letters}</span>
+      <span class="part" class.missed={is_missed} data-mark={part.mark.name}>{part.letters}</span>
     }
   </WordFrame>
 }
@@ -21,7 +21,7 @@ pub view TappableWord(token: Token, tapped: [Int], changed: Int? = none, on.tap:
       <button
         class="part plain"
         class.changed={part.place == changed}
-        data-shape={part.shape.name}
+        data-mark={part.mark.name}
         aria-label={name_of(part, token)}
         aria-pressed={tapped.has(part.place)}
         on.click={on.tap(part.place)}
@@ -33,7 +33,7 @@ pub view TappableWord(token: Token, tapped: [Int], changed: Int? = none, on.tap:
 }
 
 fn name_of(part: Part, token: Token) -> Text {
-  match part.shape {
+  match part.mark {
     :whole_word => "sight word {token.word.text()}"
     :silent_e => "silent e in {token.word.text()}"
     else => "{part.letters} in {token.word.text()}"

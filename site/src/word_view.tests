@@ -6,9 +6,9 @@ import ./word { Word }
 
 with test_tabs
 
-// A test can't see a letter's shape, but a ligature is narrower than the letters that it joins. So
-// each word here is measured against one that has the same letters in an order that can't be
-// joined.
+// A test can't see how a letter is drawn, but a ligature is narrower than the letters that it
+// joins. So each word here is measured against one that has the same letters in an order that can't
+// be joined.
 test "f isn't run together with i or with f in a chain's links" {
   set_time_limit(120s)
   tab = open_tab("/")
