@@ -5,7 +5,7 @@ import time
 import ./bank
 import ./card { Card, Exercise, Reading, Tap, Trouble }
 import ./chain { Chain, may_follow }
-import ./known { Known }
+import ./known { Known, nothing_ticked }
 import ./progress { Progress, forgets_nothing }
 import ./sentence
 import ./sounds { Sound }
@@ -139,10 +139,10 @@ spec fn has_gone_all_the_way(links: Chain, known: Known) -> Bool {
 
 pub Drill is Json
 
-// This is what a saved reader with no drill has always meant, so it has every shape.
-pub fn Drill.new() -> Drill { Drill {} }
+pub fn Drill.for_new_child() -> Drill { Drill { known: nothing_ticked } }
 
-pub fn Drill.for_new_child() -> Drill { Drill { known: Known { shapes: [] } } }
+// A child who was saved with no drill is from before there were shapes, and so has them all.
+pub fn Drill.from_before_shapes() -> Drill { Drill {} }
 
 // A sentence that has no taps is replaced, so that newly ticked sounds are used at once.
 pub fn Drill.set_known(edit self, known: Known, edit rng: Rng) {

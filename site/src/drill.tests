@@ -6,7 +6,7 @@ const monday = time.Date.parse("2027-01-04") else panic("not a date")
 const tuesday = time.Date.parse("2027-01-05") else panic("not a date")
 
 fn drill_knowing(sounds: List<Sound>, edit rng: Rng) -> Drill {
-  var drill = Drill()
+  var drill = Drill.for_new_child()
   drill.set_known(Known { sounds }, edit rng)
   drill.resume(monday, edit rng)
   drill
@@ -117,7 +117,7 @@ test "sentences lean toward a sound that was missed" {
 }
 
 test "her own name comes far more often than one of the bank's fifty" {
-  var rng = random.new(1), drill = Drill(), with_maya = 0
+  var rng = random.new(1), drill = Drill.for_new_child(), with_maya = 0
   drill.set_known(Known { sounds: Sound.all[..40].list(), names: ["Maya"] }, edit rng)
   for _ in 0..100 {
     drill.skip(edit rng)
@@ -452,7 +452,7 @@ fn without_something_for(word: Word, known: Known, edit rng: Rng) -> Known {
 }
 
 test "whatever takes a tapped card away, the first two stumbles that she can retry get chains" {
-  var rng = random.new(each(1..=60)), drill = Drill()
+  var rng = random.new(each(1..=60)), drill = Drill.for_new_child()
   known = Known { sounds: Sound.all[..26].list(), sight_words: ["the", "my"], names: ["Maya"] }
   drill.set_known(known, edit rng)
   if each(false, true) {

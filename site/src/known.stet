@@ -18,6 +18,9 @@ pub data Known {
 
 pub Known is Json
 
+// What a new child begins with. `Known {}` won't do, since it has every shape.
+pub const nothing_ticked = Known { shapes: [] }
+
 pub fn Known.can_read(self, word: Word) -> Bool {
   // A word that has even one untaught sound or shape is never offered for sounding out.
   claim if word is :sounded(spelling) {

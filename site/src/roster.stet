@@ -1,12 +1,12 @@
 // The children that a volunteer reads with.
 import json { Json }
 import ./drill { Drill }
-import ./known { Known }
+import ./known { Known, nothing_ticked }
 
 pub data Reader {
   key id: Int,
   name: Text = "",
-  drill: Drill = Drill(),
+  drill: Drill = Drill.from_before_shapes(),
   // If her saved drill couldn't be read, this is its JSON, from which it could yet be restored.
   unreadable_drill: Text? = none,
 }
@@ -28,10 +28,18 @@ spec fn has_drill_of(roster: Roster, reader: Reader) -> Bool {
   }
 }
 
+spec fn has_record(roster: Roster, reader: Reader) -> Bool {
+  identical(reader, roster.current) or any other in roster.others { identical(other, reader) }
+}
+
+spec fn has_nothing_ticked(reader: Reader) -> Bool {
+  reader.drill.known == Known { sounds: [], sight_words: [], names: [], shapes: [] }
+}
+
 pub Roster is Json
 
 pub fn Roster.new() -> Roster {
-  claim result.current.drill.known == Known { shapes: [] }
+  claim has_nothing_ticked(result.current)
 
   Roster { current: new_child(1) }
 }
@@ -48,16 +56,13 @@ pub fn Reader.label(self) -> Text {
 // This lasts until she's given a sound or a word again. Shapes are left out, since a child who lost
 // her drill before there were any has all four.
 pub fn Reader.has_lost_her_drill(self) -> Bool {
-  @unreadable_drill is not none and @drill.known == Known { shapes: @drill.known.shapes }
+  @unreadable_drill is not none
+    and @drill.known == Known { ..nothing_ticked, shapes: @drill.known.shapes }
 }
 
 // They're in the order in which they were added.
 pub fn Roster.everyone(self) -> List<Reader> {
   (@others + [@current]).sorted_by(reader => reader.id)
-}
-
-spec fn has_record(roster: Roster, reader: Reader) -> Bool {
-  identical(reader, roster.current) or any other in roster.others { identical(other, reader) }
 }
 
 pub fn Roster.add(edit self, name: Str) {
@@ -66,7 +71,7 @@ pub fn Roster.add(edit self, name: Str) {
     has_record(self, reader) and reader.id != @current.id
   }
 
-  claim @current.name == name and @current.drill.known == Known { shapes: [] }
+  claim @current.name == name and has_nothing_ticked(@current)
 
   newcomer = new_child(@unused_id(), name: name)
   @others.push(replace(edit @current, newcomer))
@@ -113,9 +118,7 @@ pub fn Roster.remove(edit self, id: Int) {
   claim @current.id != id and @others.all(reader => reader.id != id) and @highest_removed_id >= id
 
   // If she was the only one, a new child takes her place.
-  claim if old @current.id == id and old @others.is_empty() {
-    @current.drill.known == Known { shapes: [] }
-  }
+  claim if old @current.id == id and old @others.is_empty() { has_nothing_ticked(@current) }
 
   @highest_removed_id = max(@highest_removed_id, id)
   @others.retain(reader => reader.id != id)

@@ -5,6 +5,7 @@ import ./helpers {
   parts, pick, reload_with, row, stored_drill, stored_roster, stored_text, tapped, ticked_shapes,
   with_every_shape,
 }
+import ./known { nothing_ticked }
 
 with test_tabs
 
@@ -20,7 +21,7 @@ test "Back, in a tab that missed a change of reader, doesn't give one child's re
   roster.add("Omar")
   save_unheard(tab, roster)
   tab.click("Back")
-  expect stored_drill(tab).known == Known { shapes: [] }
+  expect stored_drill(tab).known == nothing_ticked
 }
 
 test "a press in a tab that has fallen behind changes no record, and the tab catches up" {
