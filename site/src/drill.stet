@@ -2,19 +2,20 @@
 import json { Json }
 import random { Rng }
 import time
-import ./bank
 import ./card { Card, Exercise, Reading, Tap, Trouble }
-import ./chain { Chain, may_follow }
+import ./chain { Chain }
+import ./drill_spec {
+  carries_on, chains_go_on, has_chain_for, has_gone_all_the_way, has_noted_stumbles,
+  has_read_her_chains, has_stumbled_on, is_read_right, keeps_this_session, secures_nothing,
+}
 import ./known { Known, nothing_ticked }
+import ./leaning
 import ./progress { Progress, forgets_nothing }
-import ./sentence
-import ./sounds { Sound }
 import ./vocabulary { Vocabulary }
 import ./word { Spelling, Word }
 
 pub const sentences_in_a_session = 8
 const max_warm_up_words = 5
-const newest_sounds = 4
 
 pub data Session {
   day: time.Date? = none,
@@ -77,65 +78,6 @@ pub type Drill {
       has_read_her_chains(@session, @cards, @progress)
     }
   }
-
-// It keeps its date and its stickers, and no figure goes down.
-spec fn carries_on(before: Session, after: Session) -> Bool {
-  after.day == before.day
-    and after.stickers.starts_with(before.stickers)
-    and after.words_read >= before.words_read
-    and after.words_misread >= before.words_misread
-}
-
-// She has read all of the chain for home in this session, and any other as far as she has got.
-spec fn has_read_her_chains(session: Session, cards: [Card], progress: Progress) -> Bool {
-  (if session.clean_chain is some(links) { has_read(links, links.words.size, progress) })
-    and every card in cards {
-      if card.exercise is :chain(links) { has_read(links, card.step, progress) }
-    }
-}
-
-spec fn has_read(links: Chain, count: Int, progress: Progress) -> Bool {
-  every i, word in links.words {
-    if i < count { progress.is_from_this_session(:sounded(word)) }
-  }
-}
-
-spec fn keeps_this_session(before: Progress, after: Progress) -> Bool {
-  every word: Word {
-    if before.is_from_this_session(word) { after.is_from_this_session(word) }
-  }
-}
-
-spec fn secures_nothing(before: Progress, after: Progress) -> Bool {
-  every word: Word {
-    if after.is_secure(word) { before.is_secure(word) }
-  }
-}
-
-spec fn has_noted_stumbles(progress: Progress, readings: [Reading]) -> Bool {
-  every reading in readings {
-    if reading.is_misread { has_stumbled_on(progress, reading.word) }
-  }
-}
-
-spec fn has_stumbled_on(progress: Progress, word: Word) -> Bool {
-  progress.is_shaky(word) and progress.is_from_this_session(word)
-}
-
-spec fn chains_go_on(cards: [Card], known: Known) -> Bool {
-  every card in cards {
-    if card.exercise is :chain(links) { has_gone_all_the_way(links, known) }
-  }
-}
-
-// It has six words, or else nothing in the whole bank that she can sound out could come next.
-spec fn has_gone_all_the_way(links: Chain, known: Known) -> Bool {
-  links.words.size >= 6 or every entry in bank.entries {
-    if entry.word is :sounded(next) and not next.is_name and known.can_read(entry.word) {
-      not may_follow(links.words, next, links.trouble)
-    }
-  }
-}
 
 pub Drill is Json
 
@@ -273,20 +215,6 @@ pub fn Drill.advance(edit self, edit rng: Rng) {
   if card.finished_clean_chain() is some(links) { @session.clean_chain = links }
   @add_chains(card.troubles(@known), edit rng)
   @deal(edit rng)
-}
-
-spec fn is_read_right(word: Word, readings: [Reading]) -> Bool {
-  any reading in readings {
-    reading.word.text() == word.text() and not reading.is_misread
-  }
-}
-
-spec fn has_chain_for(cards: [Card], trouble: Trouble) -> Bool {
-  any card in cards {
-    card.exercise is :chain(links)
-      and links.trouble == trouble.sound
-      and links.words[0] == trouble.word
-  }
 }
 
 pub fn Drill.skip(edit self, edit rng: Rng) {
@@ -437,20 +365,6 @@ fn Drill.deal(edit self, edit rng: Rng) {
     or (old @cards.is_empty() and @cards.all(card => card.exercise is :sentence(_)))
 
   if not @cards.is_empty() or @session.is_complete() { return }
-  wanted = @progress.shaky_sounds() + @known.sounds.last_items(newest_sounds)
-  composed = sentence.compose(
-    Vocabulary(@known),
-    @session.sentences_seen,
-    edit rng,
-    word => weight(word, @progress, @known.names, wanted),
-  )
+  composed = leaning.next_sentence(@known, @progress, @session.sentences_seen, edit rng)
   if composed is some(next) { @add_card(:sentence(next)) }
-}
-
-// Sentences lean toward shaky words and the names that she knows, then toward the `wanted` sounds,
-// and away from repeats.
-fn weight(word: Word, progress: Progress, names: [Text], wanted: [Sound]) -> F64 {
-  if progress.is_shaky(word) or names.has(word.text()) { return 20.0 }
-  freshness = if progress.is_from_this_session(word) { 0.3 } else { 1.0 }
-  if word.sounds().any(sound => wanted.has(sound)) { freshness * 5.0 } else { freshness }
 }

@@ -1,6 +1,7 @@
 import ./helpers { chain_of, sounded, spelling, with_every_shape }
+import ./sentence
 import ./shapes { WordShape, has_shape }
-import ./sounds { Group }
+import ./sounds { Group, Sound }
 
 const monday = time.Date.parse("2027-01-04") else panic("not a date")
 const tuesday = time.Date.parse("2027-01-05") else panic("not a date")
