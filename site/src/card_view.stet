@@ -2,8 +2,8 @@
 import ./card { Card, Tap }
 import ./chain { Chain }
 import ./change { change_between }
-import ./drill { sentences_in_a_session }
 import ./saved
+import ./session { sentences_in_a_session }
 import ./sounds { Sound }
 import ./widths
 import ./word { Spelling }

@@ -2,36 +2,20 @@
 import json { Json }
 import random { Rng }
 import time
-import ./card { Card, Exercise, Reading, Tap, Trouble }
+import ./card { Card, Exercise, Tap, Trouble }
 import ./chain { Chain }
 import ./drill_spec {
   carries_on, chains_go_on, has_chain_for, has_gone_all_the_way, has_noted_stumbles,
-  has_read_her_chains, has_stumbled_on, is_read_right, keeps_this_session, secures_nothing,
+  has_read_her_chains, is_read_right, keeps_this_session, secures_nothing,
 }
 import ./known { Known, nothing_ticked }
 import ./leaning
 import ./progress { Progress, forgets_nothing }
+import ./session { Session }
 import ./vocabulary { Vocabulary }
-import ./word { Spelling, Word }
+import ./word { Word }
 
-pub const sentences_in_a_session = 8
 const max_warm_up_words = 5
-
-pub data Session {
-  day: time.Date? = none,
-  // There's one for each sentence that has been read.
-  stickers: List<Text> = [],
-  // This has the skipped sentences too, so that they don't come straight back.
-  sentences_seen: List<Text> = [],
-  words_read: Int = 0,
-  words_misread: Int = 0,
-  // The last chain of two words or more that she read to its end, with no tap left on it.
-  clean_chain: Chain? = none,
-}
-
-pub Session is Json
-
-pub fn Session.is_complete(self) -> Bool { @stickers.size >= sentences_in_a_session }
 
 // The first card is the one that's showing, and any others are chains that wait their turn.
 pub type Drill {
@@ -186,20 +170,7 @@ pub fn Drill.advance(edit self, edit rng: Rng) {
   }
 
   card = copy (@cards.first() else return)
-  readings = card.readings()
-  for done, reading in readings {
-    // This keeps the proof quick.
-    invariant has_noted_stumbles(@progress, readings[..done])
-    invariant keeps_this_session(old @progress, @progress) and carries_on(old @session, @session)
-    invariant every earlier in readings[..done] { @progress.is_from_this_session(earlier.word) }
-    invariant every word: Word {
-      if @progress.is_secure(word) and not (old @progress).is_secure(word) {
-        is_read_right(word, readings)
-      }
-    }
-
-    @note(reading)
-  }
+  @session.note(card.readings(), edit @progress)
 
   prove if card.exercise is :chain(links) {
     @progress.is_from_this_session(:sounded(links.words[card.step]))
@@ -236,26 +207,6 @@ pub fn Drill.so_far(self) -> Drill {
   stopped
 }
 
-// The words of the take-home page's chain, if it has one. Something may have been unticked since
-// she read them, so they stop before the first that she can't sound out now.
-pub fn Drill.chain_for_home(self) -> List<Spelling> {
-  claim result.size != 1 and every word in result { @known.can_read(:sounded(word)) }
-  claim match @session.clean_chain {
-    some(links) => links.words.starts_with(result)
-    none => result.is_empty()
-  }
-
-  // Nothing is left out while she can sound it all out.
-  claim if @session.clean_chain is some(links)
-      and links.words.size >= 2
-      and every word in links.words { @known.can_read(:sounded(word)) } {
-    result == links.words
-  }
-
-  part = @session.clean_chain?.readable_part(@known) else return []
-  if part.words.size >= 2 { part.words } else { [] }
-}
-
 // A tapped word counts as misread, but the card's other words may never have been read at all.
 fn Drill.set_card_aside(edit self) {
   claim @known == old @known and secures_nothing(old @progress, @progress)
@@ -263,15 +214,8 @@ fn Drill.set_card_aside(edit self) {
   claim carries_on(old @session, @session)
   claim if (old @cards).first() is some(read) { has_noted_stumbles(@progress, read.readings()) }
 
-  card = copy (@cards.first() else return)
-  readings = card.readings()
-  for done, reading in readings {
-    // This keeps the proof quick.
-    invariant has_noted_stumbles(@progress, readings[..done])
-
-    if reading.is_misread { @note(reading) }
-  }
-
+  card = @cards.first() else return
+  @session.note(card.readings().filter(reading => reading.is_misread), edit @progress)
   @remove_card()
 }
 
@@ -290,26 +234,6 @@ fn checked(take exercise: Exercise) -> Exercise {
 fn Drill.remove_card(edit self) {
   card = @cards.remove(0)
   if card.exercise is :sentence(seen) { @session.sentences_seen.push(seen.text()) }
-}
-
-fn Drill.note(edit self, reading: Reading) {
-  claim @known == old @known and @cards == old @cards and forgets_nothing(old @progress, @progress)
-  claim if reading.is_misread { has_stumbled_on(@progress, reading.word) }
-  claim if reading.is_misread { secures_nothing(old @progress, @progress) }
-  claim every word: Word {
-    if has_stumbled_on(old @progress, word) { has_stumbled_on(@progress, word) }
-  }
-
-  claim @progress.is_from_this_session(reading.word)
-    and keeps_this_session(old @progress, @progress)
-
-  @session.words_read += 1
-  if reading.is_misread {
-    @session.words_misread += 1
-    @progress.note_misread(reading.word, reading.missed)
-  } else {
-    @progress.note_right(reading.word)
-  }
 }
 
 fn Drill.add_chains(edit self, troubles: [Trouble], edit rng: Rng) {

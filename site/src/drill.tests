@@ -332,7 +332,7 @@ test "a chain that had stopped goes on, once a newly ticked shape makes a word f
 }
 
 fn sent_home(drill: Drill) -> List<Text> {
-  drill.so_far().chain_for_home().map(word => word.text())
+  drill.so_far().session.chain_for_home(drill.known).map(word => word.text())
 }
 
 // She knows every sound, and has just been shown the first word of this chain.

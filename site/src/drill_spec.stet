@@ -3,9 +3,9 @@
 import ./bank
 import ./card { Card, Reading, Trouble }
 import ./chain { Chain, may_follow }
-import ./drill { Session }
 import ./known { Known }
 import ./progress { Progress }
+import ./session { Session }
 import ./word { Word }
 
 // The session keeps its date and its stickers, and no figure goes down.
@@ -49,7 +49,7 @@ pub spec fn has_noted_stumbles(progress: Progress, readings: [Reading]) -> Bool 
   }
 }
 
-pub spec fn has_stumbled_on(progress: Progress, word: Word) -> Bool {
+spec fn has_stumbled_on(progress: Progress, word: Word) -> Bool {
   progress.is_shaky(word) and progress.is_from_this_session(word)
 }
 

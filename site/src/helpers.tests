@@ -4,10 +4,11 @@ import test_tabs { BrowserTab, css, open_tab, role, wait }
 import time
 import ./card { Card, Exercise }
 import ./chain { Chain }
-import ./drill { Drill, Session }
+import ./drill { Drill }
 import ./known { Known }
 import ./progress { Progress }
 import ./roster { Roster }
+import ./session { Session }
 import ./sounds { Sound }
 import ./word { Spelling, Word }
 

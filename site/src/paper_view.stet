@@ -14,7 +14,7 @@ import ./word_view { MarkedWord }
 const list_columns = 4
 
 pub view Paper(name: Str, ended: Drill, chosen: Sheet) {
-  chain_words = ended.chain_for_home()
+  chain_words = ended.session.chain_for_home(ended.known)
   title = if name.is_empty() { "My reading page" } else { "{name}’s reading page" }
   list_width = widths.in_columns(chosen.words.map(word => Token { word }), list_columns)
 

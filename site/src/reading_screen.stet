@@ -4,18 +4,16 @@ import locale
 import time
 import ./card { Card }
 import ./card_view { CardView }
-import ./drill { sentences_in_a_session }
 import ./saved
+import ./session { sentences_in_a_session }
 import ./steps
 
 // A second press within this time is a slip of the finger, and would count an unread line as read.
 const double_press = 400ms
 
-live session = saved.reader.drill.session
-
 pub view ReadingScreen() {
   task resume {
-    restart on saved.reader.id, saved.session_day
+    restart on saved.reader.id, saved.session.day
 
     // A tablet may be put away on this screen, and picked up again next week.
     loop {
@@ -29,9 +27,9 @@ pub view ReadingScreen() {
       <EarlierSession day={day}/>
     } else if saved.reader.drill.cards.first() is some(card) {
       <Stickers/>
-      <CardView card={card} sentence_number={@session.stickers.size + 1}/>
+      <CardView card={card} sentence_number={saved.session.stickers.size + 1}/>
       <Controls card={card}/>
-    } else if @session.is_complete() {
+    } else if saved.session.is_complete() {
       <Finished/>
     } else {
       <div class="notice">
@@ -57,10 +55,10 @@ view EarlierSession(day: time.Date) {
 view Stickers() {
   <ol
     class="stickers"
-    aria-label="{@session.stickers.size} of {sentences_in_a_session} sentences read"
+    aria-label="{saved.session.stickers.size} of {sentences_in_a_session} sentences read"
   >
     for i in 0..sentences_in_a_session {
-      if @session.stickers.get(i) is some(sticker) {
+      if saved.session.stickers.get(i) is some(sticker) {
         <li class="earned">{sticker}</li>
       } else {
         <li></li>

@@ -6,6 +6,7 @@ import ./helpers {
   stored_drill, stored_roster, stored_text, ticked_shapes,
 }
 import ./known { Known }
+import ./session { Session }
 
 with test_tabs
 
@@ -107,7 +108,7 @@ test "damage in the chain for home costs only that chain, and damage in a card d
   next(tab, times: 4)  // That's the sentence, and then "shop", "ship" and "pip".
   tab.click("i in Pip")
   whole = stored_drill(tab)
-  expect whole.chain_for_home().size == 3 and whole.cards.size == 1
+  expect whole.session.chain_for_home(whole.known).size == 3 and whole.cards.size == 1
 
   (text, ship) = (json.encode(stored_roster(tab)), `["sh","i","p"]`)
   for (in_chain, is_card_damaged) in [
@@ -120,7 +121,7 @@ test "damage in the chain for home costs only that chain, and damage in a card d
     damaged = text.replace(ship, in_chain).replace(`"step":0`, step)
     kept = (read_roster(damaged) else panic("nothing was kept")).current.drill
     clean_chain = if in_chain == ship { copy whole.session.clean_chain } else { none }
-    expect kept.session == drill.Session { ..whole.session, clean_chain }
+    expect kept.session == Session { ..whole.session, clean_chain }
     expect (kept.known, kept.progress) == (whole.known, whole.progress)
     expect kept.cards == if is_card_damaged { [] } else { whole.cards }
   }

@@ -23,14 +23,13 @@ live slot =
 pub live reader = @slot.value.current
 pub live readers = @slot.value.everyone()
 pub live taught = @reader.drill.known
+pub live session = @reader.drill.session
 pub live readable = Vocabulary(@taught)
 pub live is_unreadable = @slot.is_unreadable
 pub live can_go_back = @history.can_undo()
 
-pub live session_day = @reader.drill.session.day
-
 // The date of her session, if that isn't today's. Its page may not have been printed yet.
-pub live earlier_day = if @session_day == @day_seen { none } else { @session_day }
+pub live earlier_day = if @session.day == @day_seen { none } else { @session.day }
 
 pub fn add_reader(name: Text) { change_roster(roster => roster.add(name)) }
 
@@ -87,7 +86,7 @@ pub fn start_today() {
 
 // A page that has stayed in view overnight still shows the last session's card, and a press on that
 // only brings the screen up to date.
-fn has_begun_today() -> Bool { @session_day == local_day() }
+fn has_begun_today() -> Bool { @session.day == local_day() }
 
 pub fn toggle(tap: Tap) {
   if not has_begun_today() { return resume() }

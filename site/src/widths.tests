@@ -6,11 +6,11 @@ import ./bank
 import ./card { Exercise }
 import ./chain { Chain }
 import ./common_words { common_sight_words }
-import ./drill { Session }
 import ./helpers { chain_of, enter, first_day, next, open_step, parts, plant, start_reading }
 import ./known { Known }
 import ./progress { Progress }
 import ./sentence { Sentence }
+import ./session { Session }
 import ./sounds { Sound }
 import ./vocabulary { Vocabulary }
 import ./word { Word }
