@@ -53,7 +53,7 @@ pub type Drill {
     }
   }
   // Only Next and a new session change which chain goes home.
-  claim every pub method except [advance, start_session, resume] {
+  claim every pub method except [advance, start_session, start_first_session] {
     @session.clean_chain == old @session.clean_chain
   }
   // No word goes home in a chain unless she has read it in this session.
@@ -105,18 +105,11 @@ fn worth_keeping(card: Card, known: Known) -> Card? {
   if is_untouched_sentence { none } else { card.readable_part(known) }
 }
 
-// Goes on with today's session, or starts her very first.
-pub fn Drill.resume(edit self, today: time.Date, edit rng: Rng) {
+// Unlike `start_session`, this can't end a session, so the page may call it unasked.
+pub fn Drill.start_first_session(edit self, today: time.Date, edit rng: Rng) {
   claim if old @session.day is none { @session.day == today } else { @session == old @session }
 
-  if not @needs_resuming(today) { return }
-  if @session.day is none { @start_session(today, edit rng) } else { @deal(edit rng) }
-}
-
-// A session has no cards partway through if its saved ones couldn't be read.
-pub fn Drill.needs_resuming(self, today: time.Date) -> Bool {
-  @session.day is none
-    or (@session.day == today and @cards.is_empty() and not @session.is_complete())
+  if @session.day is none { @start_session(today, edit rng) }
 }
 
 pub fn Drill.start_session(edit self, today: time.Date, edit rng: Rng) {
@@ -282,13 +275,15 @@ fn Drill.continue_chains(edit self, edit rng: Rng) {
   }
 }
 
+pub fn Drill.is_due_a_sentence(self) -> Bool { @cards.is_empty() and not @session.is_complete() }
+
 // Composes the next sentence, if one is due and she knows enough for one.
-fn Drill.deal(edit self, edit rng: Rng) {
-  claim @known == old @known and identical(@progress, old @progress)
+pub fn Drill.deal(edit self, edit rng: Rng) {
+  claim @session == old @session and identical(@progress, old @progress)
   claim @cards == old @cards
     or (old @cards.is_empty() and @cards.all(card => card.exercise is :sentence(_)))
 
-  if not @cards.is_empty() or @session.is_complete() { return }
+  if not @is_due_a_sentence() { return }
   composed = leaning.next_sentence(@known, @progress, @session.sentences_seen, edit rng)
   if composed is some(next) { @add_card(:sentence(next)) }
 }

@@ -9,7 +9,7 @@ const tuesday = time.Date.parse("2027-01-05") else panic("not a date")
 fn drill_knowing(sounds: List<Sound>, edit rng: Rng) -> Drill {
   var drill = Drill.for_new_child()
   drill.set_known(Known { sounds }, edit rng)
-  drill.resume(monday, edit rng)
+  drill.start_first_session(monday, edit rng)
   drill
 }
 
@@ -93,7 +93,8 @@ test "another day's session warms up with the words that were shaky" {
   var rng = random.new(1), drill = drill_knowing([:s, :a, :t, :p], edit rng)
   drill.advance(edit rng)
   tap_the_a_of_pat(edit drill)
-  for day in [monday, tuesday] { drill.resume(day, edit rng) }
+  for day in [monday, tuesday] { drill.start_first_session(day, edit rng) }
+  drill.deal(edit rng)
   expect drill.session.stickers.size == 1
   drill.start_session(tuesday, edit rng)
   expect drill.session.stickers == [] and drill.cards[0].exercise == :warm_up([sounded("P.a.t")])
@@ -350,7 +351,7 @@ test "a chain goes home only once Next is pressed on its last word" {
   }
 
   expect sent_home(drill) == ["Pat", "sat", "sap"]
-  drill.resume(tuesday, edit rng)
+  drill.start_first_session(tuesday, edit rng)
   expect sent_home(drill) == ["Pat", "sat", "sap"]
   drill.start_session(tuesday, edit rng)
   expect sent_home(drill) == []

@@ -12,24 +12,24 @@ import ./steps
 const double_press = 400ms
 
 pub view ReadingScreen() {
-  task resume {
-    restart on saved.reader.id, saved.session.day
+  task prepare {
+    restart on saved.reader.id, saved.her_session.day
 
     // A tablet may be put away on this screen, and picked up again next week.
     loop {
-      saved.resume()
+      saved.prepare_to_read()
       await Window.wait_for(["visibilitychange"])
     }
   }
 
   <div class="reading">
-    if saved.earlier_day is some(day) {
+    if saved.timing is :earlier(day) {
       <EarlierSession day={day}/>
     } else if saved.reader.drill.cards.first() is some(card) {
       <Stickers/>
-      <CardView card={card} sentence_number={saved.session.stickers.size + 1}/>
+      <CardView card={card} sentence_number={saved.her_session.stickers.size + 1}/>
       <Controls card={card}/>
-    } else if saved.session.is_complete() {
+    } else if saved.her_session.is_complete() {
       <Finished/>
     } else {
       <div class="notice">
@@ -45,7 +45,7 @@ view EarlierSession(day: time.Date) {
   <div class="notice">
     <h2>"The last session was on {locale.date(day)}"</h2>
     <p>"Its take-home page is kept until you start today's, so print it first if you want it."</p>
-    <button class="primary big" on.click={saved.start_today()}>
+    <button class="primary big" on.click={saved.start_todays_session()}>
       "Start today's session"<Icon name={icons.arrow_right}/>
     </button>
     <button class="ghost" on.click={steps.go_to(:take_home)}>"See the take-home page"</button>
@@ -55,10 +55,10 @@ view EarlierSession(day: time.Date) {
 view Stickers() {
   <ol
     class="stickers"
-    aria-label="{saved.session.stickers.size} of {sentences_in_a_session} sentences read"
+    aria-label="{saved.her_session.stickers.size} of {sentences_in_a_session} sentences read"
   >
     for i in 0..sentences_in_a_session {
-      if saved.session.stickers.get(i) is some(sticker) {
+      if saved.her_session.stickers.get(i) is some(sticker) {
         <li class="earned">{sticker}</li>
       } else {
         <li></li>
@@ -108,7 +108,7 @@ view Finished() {
     </button>
     <div class="row">
       <BackButton/>
-      <button class="ghost" on.click={saved.start_session()}>"Start a new session"</button>
+      <button class="ghost" on.click={saved.start_new_session()}>"Start a new session"</button>
     </div>
   </div>
 }

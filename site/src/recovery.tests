@@ -53,7 +53,7 @@ fn busy_roster() -> Roster {
     roster.change_drill(copy roster.current, drill => {
       var rng = random.new(name.size)
       drill.set_known(Known { sounds: [:s, :a, :t, :p], names: [name] }, edit rng)
-      drill.resume(first_day, edit rng)
+      drill.start_first_session(first_day, edit rng)
       drill.advance(edit rng)
     })
   }

@@ -9,13 +9,14 @@ import ./drill { Drill }
 import ./known { Known }
 import ./recovery { read_roster }
 import ./roster { Roster }
+import ./session { Timing }
 import ./vocabulary { Vocabulary }
 
 // The earlier states of the drill, for the Back button.
 var history = undo.History<Drill>.new(max_steps: 50)
 
-// The day as it was when Read last looked at the clock.
-var day_seen = local_day()
+// A view can't look at the clock, so this is the date as `timing_now` last saw it.
+var today = local_day()
 
 live slot =
   storage.slot("readers", Roster(), from_text: read_roster, on.outside_change: @history.clear())
@@ -23,13 +24,11 @@ live slot =
 pub live reader = @slot.value.current
 pub live readers = @slot.value.everyone()
 pub live taught = @reader.drill.known
-pub live session = @reader.drill.session
 pub live readable = Vocabulary(@taught)
+pub live her_session = @reader.drill.session
+pub live timing = @her_session.timing(@today)
 pub live is_unreadable = @slot.is_unreadable
 pub live can_go_back = @history.can_undo()
-
-// The date of her session, if that isn't today's. Its page may not have been printed yet.
-pub live earlier_day = if @session.day == @day_seen { none } else { @session.day }
 
 pub fn add_reader(name: Text) { change_roster(roster => roster.add(name)) }
 
@@ -57,57 +56,80 @@ pub fn change_known(change: pure fn(edit Known)) {
   })
 }
 
-// Goes on with today's session, or starts her very first. Any tab may call this unasked, so it
-// never ends one.
-pub fn resume() {
-  // Saving now would clear the warning before anyone had seen it, and there's nothing to go on
-  // with.
+// Whether her session is today's, by the clock. The screen then goes by the same answer.
+fn timing_now() -> Timing {
+  @today = local_day()
+  @timing
+}
+
+// "Start a new session" ends hers, whatever day it's from. Back undoes that.
+pub fn start_new_session() {
+  @history.record(@reader.drill)
+  replace_session()
+}
+
+// "Start today's session" and "Start reading" only end an earlier day's. Back can't undo that.
+pub fn start_todays_session() {
+  if timing_now() is :today { return deal_missing_card() }
+
+  @history.clear()
+  replace_session()
+}
+
+// Nothing else ends a session, and only the two functions above call this.
+fn replace_session() {
+  day = local_day()
+  change_drill((drill, rng) => drill.start_session(day, edit rng))
+}
+
+// Gets Read ready for today. Any tab may call this unasked, so it leaves an earlier session alone.
+pub fn prepare_to_read() {
+  match timing_now() {
+    :never_started => start_first_session()
+    :today => deal_missing_card()
+    :earlier(_) => {}
+  }
+}
+
+fn start_first_session() {
+  // Saving now would clear the warning before anyone had seen it, and she has nothing to read.
   if @is_unreadable { return }
 
-  today = local_day()
-  @day_seen = today
-  if not @reader.drill.needs_resuming(today) { return }
-  change_drill((drill, rng) => drill.resume(today, edit rng))
+  day = @today
+  change_drill((drill, rng) => drill.start_first_session(day, edit rng))
 }
 
-pub fn start_session() {
-  today = local_day()
-  @history.record(@reader.drill)
-  change_drill((drill, rng) => drill.start_session(today, edit rng))
+// A session has no card partway through if its saved ones couldn't be read.
+fn deal_missing_card() {
+  if @reader.drill.is_due_a_sentence() { change_drill((drill, rng) => drill.deal(edit rng)) }
 }
-
-// Starts today's session, unless it has begun.
-pub fn start_today() {
-  if has_begun_today() { return resume() }
-
-  start_session()
-  @history.clear()
-}
-
-// A page that has stayed in view overnight still shows the last session's card, and a press on that
-// only brings the screen up to date.
-fn has_begun_today() -> Bool { @session.day == local_day() }
 
 pub fn toggle(tap: Tap) {
-  if not has_begun_today() { return resume() }
-
-  change_drill((drill, _) => drill.toggle(tap))
+  press_on_card(() => change_drill((drill, _) => drill.toggle(tap)))
 }
 
-pub fn advance() { move_on((drill, rng) => drill.advance(edit rng)) }
+pub fn advance() {
+  press_on_card(() => move_on((drill, rng) => drill.advance(edit rng)))
+}
 
-pub fn skip() { move_on((drill, rng) => drill.skip(edit rng)) }
+pub fn skip() {
+  press_on_card(() => move_on((drill, rng) => drill.skip(edit rng)))
+}
+
+pub fn go_back() { press_on_card(() => undo_step()) }
+
+// A page that has stayed in view overnight still shows the last session's card. A press on that
+// counts for nothing, and only brings the screen up to date.
+fn press_on_card(step: fn()) {
+  if timing_now() is :today { step() } else { prepare_to_read() }
+}
 
 fn move_on(change: pure fn(edit Drill, edit Rng)) {
-  if not has_begun_today() { return resume() }
-
   @history.record(@reader.drill)
   change_drill(change)
 }
 
-pub fn go_back() {
-  if not has_begun_today() { return resume() }
-
+fn undo_step() {
   var earlier = copy @reader.drill
   if @history.undo(edit earlier) { change_drill((drill, _) => drill = copy earlier) }
 }

@@ -45,7 +45,7 @@ test "a press in a tab that has fallen behind changes no record, and the tab cat
   roster.change_drill(copy roster.current, drill => {
     var rng = random.new(1)
     drill.set_known(Known { sounds: [:s, :a, :t, :p] }, edit rng)
-    drill.resume(first_day, edit rng)
+    drill.start_first_session(first_day, edit rng)
   })
 
   save_unheard(tab, roster)

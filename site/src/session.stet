@@ -24,6 +24,14 @@ pub data Session {
 
 pub Session is Json
 
+// An earlier day's session is kept as it is, since its page may not have been printed yet.
+pub type Timing = never_started | today | earlier(time.Date)
+
+pub fn Session.timing(self, today: time.Date) -> Timing {
+  day = @day else return :never_started
+  if day == today { :today } else { :earlier(day) }
+}
+
 pub fn Session.is_complete(self) -> Bool { @stickers.size >= sentences_in_a_session }
 
 // Counts these words in the figures, and puts them in her record.

@@ -47,7 +47,7 @@ fn sheet_for(ended: Drill, shuffles: Int) -> Sheet {
 }
 
 fn read_again() {
-  saved.start_session()
+  saved.start_new_session()
   steps.go_to(:read)
 }
 

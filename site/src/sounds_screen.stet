@@ -115,7 +115,7 @@ view Preview() {
 }
 
 fn start_reading() {
-  saved.start_today()
+  saved.start_todays_session()
   steps.go_to(:read)
 }
 
