@@ -3,14 +3,14 @@ import json { Json }
 import random { Rng }
 import time
 import ./card { Card, Exercise, Tap, Trouble }
-import ./chain { Chain }
 import ./drill_spec {
-  carries_on, chains_go_on, has_chain_for, has_gone_all_the_way, has_noted_stumbles,
-  has_read_her_chains, is_read_right, keeps_this_session, secures_nothing,
+  carries_on, chains_go_on, has_chain_for, has_noted_stumbles, has_read_her_chains, is_read_right,
+  secures_nothing,
 }
 import ./known { Known, nothing_ticked }
 import ./leaning
 import ./progress { Progress, forgets_nothing }
+import ./queue
 import ./session { Session }
 import ./vocabulary { Vocabulary }
 import ./word { Word }
@@ -70,7 +70,6 @@ pub fn Drill.for_new_child() -> Drill { Drill { known: nothing_ticked } }
 // A child who was saved with no drill is from before there were shapes, and so has them all.
 pub fn Drill.from_before_shapes() -> Drill { Drill {} }
 
-// A sentence that has no taps is replaced, so that newly ticked sounds are used at once.
 pub fn Drill.set_known(edit self, known: Known, edit rng: Rng) {
   claim @known == known and chains_go_on(@cards, known)
 
@@ -86,23 +85,19 @@ pub fn Drill.set_known(edit self, known: Known, edit rng: Rng) {
     every trouble in read.troubles(known) { has_chain_for(@cards, trouble) }
   }
 
-  kept = @cards.filter_map(card => worth_keeping(card, known))
-  var troubles = List<Trouble>()
-  if @cards.first() is some(showing) and worth_keeping(showing, known)?.step != showing.step {
-    troubles = showing.troubles(known)
+  var cards = queue.kept(@cards, known)
+  queue.continue_chains(edit cards, known, edit rng)
+
+  // If she keeps her place, her taps stay on the card and wait for Next. If she doesn't, Next will
+  // never be pressed on those words, so their taps count now and their chains follow.
+  if @cards.first() is some(showing) and not queue.keeps_her_place(showing, known) {
+    cards += queue.chains_for(showing.troubles(known), known, edit rng)
     @set_card_aside()
   }
 
-  @cards = kept
+  @cards = cards
   @known = known
-  @continue_chains(edit rng)
-  @add_chains(troubles, edit rng)
   @deal(edit rng)
-}
-
-fn worth_keeping(card: Card, known: Known) -> Card? {
-  is_untouched_sentence = card.exercise is :sentence(_) and card.taps.is_empty()
-  if is_untouched_sentence { none } else { card.readable_part(known) }
 }
 
 // Unlike `start_session`, this can't end a session, so the page may call it unasked.
@@ -122,7 +117,7 @@ pub fn Drill.start_session(edit self, today: time.Date, edit rng: Rng) {
 
   shaky = Vocabulary(@known).only(word => @progress.is_shaky(word)).words()
   warm_up = rng.sample(shaky, max_warm_up_words)
-  if not warm_up.is_empty() { @add_card(:warm_up(warm_up)) }
+  if not warm_up.is_empty() { @cards.push(queue.new_card(:warm_up(warm_up))) }
   @deal(edit rng)
 }
 
@@ -177,7 +172,7 @@ pub fn Drill.advance(edit self, edit rng: Rng) {
   @remove_card()
   if card.exercise is :sentence(read) { @session.stickers.push(read.sticker) }
   if card.finished_clean_chain() is some(links) { @session.clean_chain = links }
-  @add_chains(card.troubles(@known), edit rng)
+  @cards += queue.chains_for(card.troubles(@known), @known, edit rng)
   @deal(edit rng)
 }
 
@@ -202,26 +197,12 @@ pub fn Drill.so_far(self) -> Drill {
 
 // A tapped word counts as misread, but the card's other words may never have been read at all.
 fn Drill.set_card_aside(edit self) {
-  claim @known == old @known and secures_nothing(old @progress, @progress)
-  claim forgets_nothing(old @progress, @progress) and keeps_this_session(old @progress, @progress)
-  claim carries_on(old @session, @session)
   claim if (old @cards).first() is some(read) { has_noted_stumbles(@progress, read.readings()) }
+  claim secures_nothing(old @progress, @progress)
 
   card = @cards.first() else return
   @session.note(card.readings().filter(reading => reading.is_misread), edit @progress)
   @remove_card()
-}
-
-fn Drill.add_card(edit self, exercise: Exercise) {
-  proved require exercise.is_readable(@known)
-
-  @cards.push(Card { exercise: checked(exercise) })
-}
-
-// The build has checked every word of the bank, but the prover can't follow that into a constant.
-fn checked(take exercise: Exercise) -> Exercise {
-  if not exercise.keeps_teams_whole() { panic("a word splits a letter team") }
-  exercise
 }
 
 fn Drill.remove_card(edit self) {
@@ -229,61 +210,17 @@ fn Drill.remove_card(edit self) {
   if card.exercise is :sentence(seen) { @session.sentences_seen.push(seen.text()) }
 }
 
-fn Drill.add_chains(edit self, troubles: [Trouble], edit rng: Rng) {
-  proved require every trouble in troubles { @known.can_read(:sounded(trouble.word)) }
-  claim @known == old @known and identical(@progress, old @progress) and @session == old @session
-  claim @cards.starts_with(old @cards)
-  claim every trouble in troubles { has_chain_for(@cards, trouble) }
-  claim if chains_go_on(old @cards, @known) { chains_go_on(@cards, @known) }
-  claim if has_read_her_chains(@session, old @cards, @progress) {
-    has_read_her_chains(@session, @cards, @progress)
-  }
-
-  for done, trouble in troubles {
-    invariant every earlier in troubles[..done] { has_chain_for(@cards, earlier) }
-
-    @add_chain(trouble, edit rng)
-  }
-}
-
-fn Drill.add_chain(edit self, trouble: Trouble, edit rng: Rng) {
-  proved require @known.can_read(:sounded(trouble.word))
-  claim @known == old @known and identical(@progress, old @progress)
-  claim @cards.size == old @cards.size + 1 and @cards[..@cards.size - 1] == old @cards
-  claim @cards[@cards.size - 1].step == 0
-  claim @cards[@cards.size - 1].exercise is :chain(links)
-    and links.trouble == trouble.sound
-    and links.words[0] == trouble.word
-    and has_gone_all_the_way(links, @known)
-
-  built = chain.build(trouble.word, trouble.sound, Vocabulary(@known).spellings(), edit rng)
-  @add_card(:chain(built))
-}
-
-fn Drill.continue_chains(edit self, edit rng: Rng) {
-  claim @known == old @known and identical(@progress, old @progress)
-  claim chains_go_on(@cards, @known)
-  claim if has_read_her_chains(old @session, old @cards, old @progress) {
-    has_read_her_chains(@session, @cards, @progress)
-  }
-
-  for i in 0..@cards.size {
-    :chain(links) = @cards[i].exercise else continue
-    if links.words.size >= chain.max_length { continue }
-    longer = Exercise.chain(links.continued(Vocabulary(@known).spellings(), edit rng))
-    @cards[i].exercise = checked(longer)
-  }
-}
-
 pub fn Drill.is_due_a_sentence(self) -> Bool { @cards.is_empty() and not @session.is_complete() }
 
 // Composes the next sentence, if one is due and she knows enough for one.
 pub fn Drill.deal(edit self, edit rng: Rng) {
-  claim @session == old @session and identical(@progress, old @progress)
   claim @cards == old @cards
     or (old @cards.is_empty() and @cards.all(card => card.exercise is :sentence(_)))
 
+  // Read may call this unasked, so it leaves her session and her record as they are.
+  claim @session == old @session and identical(@progress, old @progress)
+
   if not @is_due_a_sentence() { return }
   composed = leaning.next_sentence(@known, @progress, @session.sentences_seen, edit rng)
-  if composed is some(next) { @add_card(:sentence(next)) }
+  if composed is some(next) { @cards.push(queue.new_card(:sentence(next))) }
 }

@@ -1,3 +1,4 @@
+import ./chain
 import ./helpers { chain_of, sounded, spelling, with_every_shape }
 import ./sentence
 import ./shapes { WordShape, has_shape }
@@ -326,7 +327,8 @@ test "unticking a shape cuts the showing chain before its word, and drops one th
 
 test "a chain that had stopped goes on, once a newly ticked shape makes a word fit" {
   var rng = random.new(1), drill = Drill { known: Known { sounds: [:s, :p, :a, :n], shapes: [] } }
-  drill.add_chain(Trouble { word: spelling("s.a.p"), sound: :s }, edit rng)
+  trouble = Trouble { word: spelling("s.a.p"), sound: :s }
+  drill.cards = queue.chains_for([trouble], drill.known, edit rng)
   expect showing(drill) == ["sap", "nap"]
   drill.set_known(Known { ..drill.known, shapes: [:start_blend] }, edit rng)
   expect showing(drill) == ["sap", "nap", "snap"]
@@ -338,9 +340,11 @@ fn sent_home(drill: Drill) -> List<Text> {
 
 // She knows every sound, and has just been shown the first word of this chain.
 fn drill_at_chain(trouble: Sound, divided: [Str]) -> Drill {
-  var drill = Drill { known: Known { sounds: Sound.all }, session: Session { day: monday } }
-  drill.add_card(:chain(chain_of(trouble, divided)))
-  drill
+  Drill {
+    known: Known { sounds: Sound.all },
+    session: Session { day: monday },
+    cards: [queue.new_card(:chain(chain_of(trouble, divided)))],
+  }
 }
 
 test "a chain goes home only once Next is pressed on its last word" {

@@ -74,7 +74,7 @@ pub spec fn chains_go_on(cards: [Card], known: Known) -> Bool {
 }
 
 // It has six words, or else nothing in the whole bank that she can sound out could come next.
-pub spec fn has_gone_all_the_way(links: Chain, known: Known) -> Bool {
+spec fn has_gone_all_the_way(links: Chain, known: Known) -> Bool {
   links.words.size >= 6 or every entry in bank.entries {
     if entry.word is :sounded(next) and not next.is_name and known.can_read(entry.word) {
       not may_follow(links.words, next, links.trouble)
