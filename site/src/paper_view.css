@@ -1,5 +1,6 @@
 /* Sizes are in em, and the em follows the paper's width, so the page scales as a whole. Type
-   shrinks further if its words need more room, which --width gives in ems. */
+   shrinks further if its words need more room, which --width gives in ems. The sizes that give way
+   on a crowded page come from Spacing, in paper_view.stet. */
 .paper {
   container-type: inline-size;
   display: flex;
@@ -26,6 +27,7 @@ header {
   border-bottom: 0.2em solid var(--sound-mark);
 }
 
+/* Eight stickers and the gap before them take up the other 40cqw, with a little to spare. */
 h2 {
   font: 700 min(2em, 60cqw / var(--width)) / 1.2 var(--font-reading);
 }
@@ -40,7 +42,7 @@ hgroup p {
 }
 
 .paper h3 {
-  margin: 1.1em 0 0.4em;
+  margin: var(--above-heading) 0 var(--below-heading);
   font-size: 2.2cqw;
 }
 
@@ -67,6 +69,7 @@ li {
   border-radius: 0.35em;
 }
 
+/* The gaps between the columns and the words' borders take up the other 6cqw. */
 .words li {
   font-size: min(2em, 94cqw / var(--width));
 }
@@ -120,7 +123,7 @@ li {
 .line {
   display: flex;
   flex-wrap: wrap;
-  column-gap: 0.5em;
+  column-gap: var(--word-gap);
 }
 
 .stars {
@@ -130,20 +133,15 @@ li {
 
 .drawing {
   flex: 1;
-  min-height: 5em;
+  min-height: var(--least-drawing);
   border: 0.12em solid #a8a29e;
   border-radius: 1em;
-}
-
-/* On a crowded page, the drawing gives up the room that this line takes. */
-.paper:has(.shapes-to-watch) .drawing {
-  min-height: 2.5em;
 }
 
 footer {
   display: grid;
   gap: 0.3em;
-  margin-top: 1em;
+  margin-top: var(--above-note);
 }
 
 footer p {
@@ -151,21 +149,8 @@ footer p {
   line-height: 1.35;
 }
 
-/* The chain gets its room from the gaps and the drawing, so a page that fits without it still does. */
-.paper:has(.chain) h3 {
-  margin-block: 0.5em 0.2em;
-}
-
-.paper:has(.chain) .drawing {
-  min-height: 1.5em;
-}
-
-.paper:has(.chain) footer {
-  margin-top: 0.5em;
-}
-
-.paper:has(.chain) footer p {
-  margin: 0;
+footer p:not(:last-child) {
+  margin-bottom: var(--within-note);
 }
 
 @media print {

@@ -13,12 +13,38 @@ import ./word_view { MarkedWord }
 
 const list_columns = 4
 
+// The page has to fit one sheet, so the drawing and the gaps give up room to what's extra on it.
+// These are in ems, and the drawing also takes any room that's left over.
+table Spacing | least_drawing: F64 | above_heading: F64 | below_heading: F64 | above_note: F64
+    | within_note: F64 {
+  roomy | 5.0 | 1.1 | 0.4 | 1.0 | 0.85
+  snug  | 2.5 | 1.1 | 0.4 | 1.0 | 0.85
+  tight | 1.5 | 0.5 | 0.2 | 0.5 | 0.0
+}
+
+table spacing_for(has_chain: Bool, has_shapes_to_watch: Bool) -> Spacing {
+  true  | _     => :tight
+  false | true  => :snug
+  false | false => :roomy
+}
+
 pub view Paper(name: Str, ended: Drill, chosen: Sheet) {
   chain_words = ended.session.chain_for_home(ended.known)
+  shapes_to_watch = shaky_shapes(ended.known, ended.progress)
+  spacing = spacing_for(not chain_words.is_empty(), not shapes_to_watch.is_empty())
   title = if name.is_empty() { "My reading page" } else { "{name}’s reading page" }
   list_width = widths.in_columns(chosen.words.map(word => Token { word }), list_columns)
 
-  <article class="paper light" aria-label="Take-home page">
+  <article
+    class="paper light"
+    aria-label="Take-home page"
+    style.--least-drawing="{spacing.least_drawing}em"
+    style.--above-heading="{spacing.above_heading}em"
+    style.--below-heading="{spacing.below_heading}em"
+    style.--above-note="{spacing.above_note}em"
+    style.--within-note="{spacing.within_note}em"
+    style.--word-gap="{widths.word_gap}em"
+  >
     <header>
       <hgroup>
         <h2 style.--width={widths.of_heading(title)}>{title}</h2>
@@ -40,10 +66,7 @@ pub view Paper(name: Str, ended: Drill, chosen: Sheet) {
     if not chosen.sentences.is_empty() { <Sentences lines={chosen.sentences}/> }
     <h3>"Draw the silliest thing that you read"</h3>
     <div class="drawing"></div>
-    <NoteForHome
-      to_watch={missed_on_page(ended, chosen)}
-      shapes_to_watch={shaky_shapes(ended.known, ended.progress)}
-    />
+    <NoteForHome to_watch={missed_on_page(ended, chosen)} shapes_to_watch={shapes_to_watch}/>
   </article>
 }
 

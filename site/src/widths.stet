@@ -7,10 +7,13 @@ import ./word { Part }
 // This holds fifteen of the widest letters and a few hyphens. A word that needs more may wrap.
 const max_word = 20.0
 
-// These are as in word_view.css and paper_view.css.
-const part_padding = 0.07
-const min_part = 0.5
-const word_gap = 0.5
+// The views hand these to the styles, so that what's drawn is what's counted here.
+pub const part_padding = 0.035  // It's on each side of a part.
+pub const min_part = 0.5
+pub const word_gap = 0.5  // It's between the words of a take-home sentence.
+
+// Bold letters are wider. In DejaVu Sans, a bold Щ takes nearly this many times its figure below.
+const bold_widening = 1.16
 
 table character_width(character: Char) -> F64 {
   'i' or 'j' or 'l' or '\'' or '’' or '.' or ',' => 0.4
@@ -27,7 +30,7 @@ fn text_width(text: Str) -> F64 {
   letters.sum(letter => character_width(letter))
 }
 
-fn part_width(part: Part) -> F64 { max(min_part, text_width(part.letters) + part_padding) }
+fn part_width(part: Part) -> F64 { max(min_part, text_width(part.letters) + 2.0 * part_padding) }
 
 fn token_width(token: Token) -> F64 {
   letters = token.word.parts(is_capital: token.is_capital).sum(part => part_width(part))
@@ -51,7 +54,7 @@ pub fn with_two_wrapped(lines: [List<Token>]) -> F64 {
 
 // The width at which a bold heading takes at most two lines.
 pub fn of_heading(text: Str) -> F64 {
-  on_two_lines(text.words().list().map(word => 1.16 * text_width(word)))
+  on_two_lines(text.words().list().map(word => bold_widening * text_width(word)))
 }
 
 fn on_one_line(words: [F64]) -> F64 { words.sum() + word_gap * F64(max(0, words.size - 1)) }

@@ -10,12 +10,12 @@
   --stroke: max(2px, 0.055em);
   position: relative;
   flex: none;
-  padding: 0 0.035em 0.34em;
+  padding: 0 var(--part-padding) 0.34em;
 }
 
 button.part {
   display: block;
-  min-width: 0.5em;
+  min-width: var(--min-part);
   border-radius: 0.16em;
   font: inherit;
   text-align: center;

@@ -1,6 +1,7 @@
 // Draws a word as phonics teachers do, with a dot under each letter and a bar under each team.
 import ./sentence { Token }
 import ./sounds { Sound }
+import ./widths
 import ./word { Part }
 
 // The sounds in `missed` are highlighted.
@@ -41,7 +42,13 @@ fn name_of(part: Part, token: Token) -> Text {
 }
 
 view WordFrame(token: Token, part: view(Part)) {
-  <span class="word" role="group" aria-label={token.word.text()}>
+  <span
+    class="word"
+    role="group"
+    aria-label={token.word.text()}
+    style.--part-padding="{widths.part_padding}em"
+    style.--min-part="{widths.min_part}em"
+  >
     if not token.before.is_empty() { <span class="punctuation">{token.before}</span> }
     for i, each_part in token.word.parts(is_capital: token.is_capital) key i { part(each_part) }
     if not token.after.is_empty() { <span class="punctuation">{token.after}</span> }
