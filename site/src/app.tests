@@ -1,8 +1,33 @@
 // These tests use the whole page, as a volunteer would over a session.
-import test_tabs { BrowserTab, css }
-import ./helpers { heading, next, open_shop_pip, open_with_every_shape, parts }
+import test_tabs { BrowserTab, css, wait }
+import ./helpers {
+  figures, first_row, first_sounds, heading, joined, listed_words, next, open_shop_pip, open_with,
+  open_with_every_shape, parts, row,
+}
 
 with test_tabs
+
+test "the README's first session runs as it's shown, whichever sentence comes first" {
+  tab = open_with(first_sounds)
+  tab.click("Start reading")
+  if each(false, true) { tab.click("Skip") }
+  if joined(tab, ".stage .word") == ["Pat", "sat."] { tab.click("Skip") }
+  expect joined(tab, ".stage .word") == ["Tap,", "Pat!"]
+  tab.click("p in tap")
+  tab.click("Practice p")
+  for word in ["tap", "sap", "sat", "pat", "at"] {
+    wait(1s)
+    expect joined(tab, ".stage .word") == [word]
+    tab.click(if word == "at" { "Next" } else { "Next word" })
+  }
+
+  expect heading(tab) == "Sentence 2 of 8"
+  tab.click("Stop early")
+  expect figures(tab) == ["1", "7", "1"] and row(tab) == first_row
+  expect listed_words(tab).size == 6 and joined(tab, ".words .shaky") == ["tap"]
+  expect joined(tab, ".sentences .word") == ["Pat", "sat."]
+  expect tab.texts(css(".to-watch")) == ["Sounds to watch: p as in pig"] and tab.is_enabled("Print")
+}
 
 // These are written out by hand, so that they don't share a mistake with the page's own tables.
 const taught_letters = ["s", "a", "t", "p", "i", "n", "m", "d", "g", "o", "c", "k", "sh", "ch"]
